@@ -1,0 +1,116 @@
+// One bus: how it drives, dives and snags. Time passes in ticks.
+import ./ledge { Ledge, Obstacle, Side, ledge_length, one_stitch, run_up }
+
+pub const ticks_a_second = 200
+pub const bus_length = 3600
+
+// Speeds are distances for each tick.
+pub const least_speed = 24
+pub const top_speed = 38
+
+pub const stall_ticks = 120
+pub const fares_spilled = 2
+
+// Even at top speed, a driver has over a third of a second in which to dodge an obstacle.
+claim top_speed * ticks_a_second < 3 * run_up
+
+// Red sets off from the left end of every ledge, and blue from the right.
+pub type Team = red | blue
+
+pub table Team.rival(self) -> Team {
+  :red  => :blue
+  :blue => :red
+}
+
+// The place that this team's bus has reached when it has come so far.
+pub fn Team.place_after(self, travelled: Int) -> Int {
+  if self == :red { travelled } else { ledge_length - travelled }
+}
+
+pub type Bus {
+  pub readonly team: Team,
+  pub readonly travelled: Int = 0,
+  pub readonly side: Side = :front,
+  // The length of the unbroken stitch, which is how far it has come since it last dived or snagged.
+  pub readonly stitch: Int = 0,
+  pub readonly fares: Int = 0,
+  // The ticks for which a snag will still hold it.
+  pub readonly stall: Int = 0,
+  pub readonly is_unpicked: Bool = false,
+  // How far it had travelled each time that it went through the cloth.
+  pub readonly holes: List<Int> = [],
+  pub readonly snags: List<Obstacle> = [],
+}
+  claim 0 <= @stitch <= @travelled <= ledge_length
+  claim @fares >= 0 and 0 <= @stall <= stall_ticks
+  claim if @is_unpicked { @fares == 0 }
+
+pub fn Bus.new(team: Team) -> Bus { Bus { team } }
+
+pub fn Bus.place(self) -> Int { @team.place_after(@travelled) }
+
+pub fn Bus.has_arrived(self) -> Bool { @travelled == ledge_length }
+
+pub fn Bus.is_racing(self) -> Bool { not @is_unpicked and not @has_arrived() }
+
+// A bus gathers speed for as long as it holds its line.
+pub fn Bus.speed(self) -> Int { min(least_speed + @stitch / one_stitch, top_speed) }
+
+pub fn Bus.plunge(edit self) {
+  claim if old @is_racing() {
+    @side != old @side and @stitch == 0
+  } else {
+    identical(self, old self)
+  }
+
+  if not @is_racing() { return }
+  @side = @side.other()
+  @stitch = 0
+  @holes.push(@travelled)
+}
+
+// Drives on for one tick. An obstacle holds a bus up just once, and then it scrapes past.
+pub fn Bus.drive(edit self, ledge: Ledge) {
+  claim 0 <= @travelled - old @travelled <= top_speed
+  claim @team == old @team and @side == old @side and @is_unpicked == old @is_unpicked
+
+  // A bus whose way is clear loses nothing, and its stitch grows by just as much as it moves.
+  claim if ledge.is_clear(old @place(), @side) {
+    @fares == old @fares
+      and @stitch - old @stitch == @travelled - old @travelled
+      and @stall <= old @stall
+  }
+
+  if not @is_racing() { return }
+  if @stall > 0 {
+    @stall -= 1
+  } else if @obstacle_hit(ledge) is some(obstacle) {
+    @snag_on(obstacle)
+  } else {
+    step = min(@speed(), ledge_length - @travelled)
+    @travelled += step
+    @stitch += step
+  }
+}
+
+fn Bus.obstacle_hit(self, ledge: Ledge) -> Obstacle? {
+  ledge.obstacles.first_where(it => it.is_in_the_way(@place(), @side) and not @snags.has(it))
+}
+
+fn Bus.snag_on(edit self, obstacle: Obstacle) {
+  @snags.push(obstacle)
+  @stall = stall_ticks
+  @stitch = 0
+  @fares = max(@fares - fares_spilled, 0)
+}
+
+pub fn Bus.collect(edit self, fares: Int) {
+  require fares >= 0 and not @is_unpicked
+
+  @fares += fares
+}
+
+pub fn Bus.unpick(edit self) {
+  @is_unpicked = true
+  @fares = 0
+}
