@@ -1,0 +1,55 @@
+// What the game promises its drivers about any tick of any round. These are proved, and never run.
+import ./bus { Team, bus_length }
+import ./round { Round }
+
+fn after_a_tick(round: Round) -> Round {
+  var next = copy round
+  next.tick()
+  next
+}
+
+fn gets_unpicked(round: Round, team: Team) -> Bool {
+  not round.bus(team).is_unpicked and after_a_tick(round).bus(team).is_unpicked
+}
+
+pub proof fn opposite_sides_pass_safely(round: Round, team: Team) {
+  require round.red.side != round.blue.side
+  claim not gets_unpicked(round, team)
+  claim if round.ledge.is_clear(round.bus(team).place(), round.bus(team).side) {
+    after_a_tick(round).bus(team).fares >= round.bus(team).fares
+  }
+}
+
+pub proof fn the_longer_stitch_wins_a_meeting(round: Round, winner: Team) {
+  require round.red.is_racing() and round.blue.is_racing() and round.red.side == round.blue.side
+  require (round.red.place() - round.blue.place()).abs() < bus_length
+  require round.bus(winner).stitch > round.bus(winner.rival()).stitch
+    or (round.red.stitch == round.blue.stitch and winner == round.uphill)
+  claim not gets_unpicked(round, winner)
+  claim gets_unpicked(round, winner.rival()) and after_a_tick(round).bus(winner.rival()).fares == 0
+}
+
+pub proof fn nobody_is_unpicked_unwarned_or_untouched(round: Round, team: Team) {
+  require gets_unpicked(round, team)
+  claim round.must_give_way(team) and round.right_of_way() == team.rival()
+  claim (round.red.place() - round.blue.place()).abs() < bus_length
+}
+
+// Buses can't jump past each other between two ticks, and so miss a meeting.
+pub proof fn buses_touch_before_they_cross(round: Round) {
+  require round.gap() >= bus_length
+  claim after_a_tick(round).gap() > 0
+}
+
+// A driver who has right of way keeps it until they press their button, snag or arrive.
+pub proof fn right_of_way_never_slips_away(round: Round, holder: Team) {
+  require holder == round.right_of_way() and round.bus(holder).stall == 0
+  require round.ledge.is_clear(round.bus(holder).place(), round.bus(holder).side)
+  require after_a_tick(round).bus(holder).is_racing()
+  claim after_a_tick(round).right_of_way() == holder
+}
+
+pub proof fn nobody_boards_on_the_back(round: Round, team: Team) {
+  require round.bus(team).side == :back
+  claim after_a_tick(round).bus(team).fares <= round.bus(team).fares
+}

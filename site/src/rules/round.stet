@@ -1,0 +1,72 @@
+// One round: two buses on one ledge, and what happens when they meet.
+import ./bus { Bus, Team, bus_length }
+import ./ledge { Ledge }
+import ./passenger { Passenger }
+
+pub type Round {
+  pub readonly ledge: Ledge,
+  // The team for which this ledge is a climb.
+  pub readonly uphill: Team,
+  pub readonly waiting: List<Passenger>,
+  pub readonly red: Bus,
+  pub readonly blue: Bus,
+}
+  claim @red.team == :red and @blue.team == :blue
+  claim not (@red.is_unpicked and @blue.is_unpicked)
+
+pub fn Round.new(ledge: Ledge, uphill: Team, waiting: List<Passenger>) -> Round {
+  Round { ledge, uphill, waiting, red: Bus(:red), blue: Bus(:blue) }
+}
+
+pub fn Round.bus(self, team: Team) -> read Bus {
+  if team == :red { @red } else { @blue }
+}
+
+pub fn Round.is_over(self) -> Bool { not @red.is_racing() and not @blue.is_racing() }
+
+// The distance between the buses' centres, which is negative once they have crossed.
+pub fn Round.gap(self) -> Int { @blue.place() - @red.place() }
+
+// Whether the buses have yet to get clear of each other.
+pub fn Round.may_yet_meet(self) -> Bool {
+  @red.is_racing() and @blue.is_racing() and @gap() > -bus_length
+}
+
+// The longer stitch has right of way. As on any mountain road, a tie goes to the bus that's
+// climbing.
+pub fn Round.right_of_way(self) -> Team {
+  claim @bus(result).stitch >= @bus(result.rival()).stitch
+  claim if @red.stitch == @blue.stitch { result == @uphill }
+
+  if @bus(@uphill).stitch >= @bus(@uphill.rival()).stitch { @uphill } else { @uphill.rival() }
+}
+
+// Whether this team's bus is on course to be unpicked. The page shows this as a warning.
+pub fn Round.must_give_way(self, team: Team) -> Bool {
+  @may_yet_meet() and @red.side == @blue.side and @right_of_way() != team
+}
+
+pub fn Round.press(edit self, team: Team) {
+  claim identical(@bus(team.rival()), (old self).bus(team.rival()))
+  claim @bus(team).fares == (old self).bus(team).fares
+  claim @bus(team).is_unpicked == (old self).bus(team).is_unpicked
+
+  if team == :red { @red.plunge() } else { @blue.plunge() }
+}
+
+// A meeting is settled before anything moves, so it goes by the right of way as it last stood.
+pub fn Round.tick(edit self) {
+  if @gap() < bus_length {
+    if @must_give_way(:red) { @red.unpick() } else if @must_give_way(:blue) { @blue.unpick() }
+  }
+
+  @red.drive(@ledge)
+  @blue.drive(@ledge)
+  pick_up(edit @red, edit @waiting)
+  pick_up(edit @blue, edit @waiting)
+}
+
+fn pick_up(edit bus: Bus, edit waiting: List<Passenger>) {
+  index = waiting.find_where(passenger => passenger.can_board(bus)) else return
+  bus.collect(waiting.remove(index).fare())
+}
