@@ -9,7 +9,7 @@ pub const least_speed = 24
 pub const top_speed = 38
 
 pub const stall_ticks = 120
-pub const fares_spilled = 2
+pub const fares_spilled = 3
 
 // Even at top speed, a driver has over a third of a second in which to dodge an obstacle.
 claim top_speed * ticks_a_second < 3 * run_up

@@ -28,7 +28,7 @@ test "a long stitch gathers speed, and a plunge loses it" {
   expect bus.holes == [bus.travelled]
 }
 
-test "a snag stalls a bus, breaks its stitch and spills two fares, just once" {
+test "a snag stalls a bus, breaks its stitch and spills three fares, just once" {
   hazard = each(Hazard.rockfall, Hazard.knot)
   ledge = ledge_with(hazard)
   var bus = Bus(each(Team.red, Team.blue))
@@ -36,12 +36,12 @@ test "a snag stalls a bus, breaks its stitch and spills two fares, just once" {
   if hazard == :knot { bus.plunge() }
   drive_to(edit bus, ledge, 20_000)
   snagged_at = bus.travelled
-  expect 7800 < snagged_at < 7850 and bus.stitch == 0 and bus.fares == 3
+  expect 7800 < snagged_at < 7850 and bus.stitch == 0 and bus.fares == 2
 
   for _ in 0..120 { bus.drive(ledge) }
   expect bus.travelled == snagged_at
   drive_to(edit bus, ledge, 20_000)
-  expect bus.travelled >= 20_000 and bus.fares == 3
+  expect bus.travelled >= 20_000 and bus.fares == 2
 }
 
 test "a bus passes under a rockfall, unless it pops up too soon" {

@@ -1,0 +1,60 @@
+// The computer's drivers. They see only what a person could, and have the same one button.
+import random
+import ./bus { Bus, Team, bus_length }
+import ./ledge { Side, reach }
+import ./round { Round }
+
+// A driver cuts each danger by a margin from `closest` to `widest`, where less than 0 is a blunder.
+// The rival sews a stitch of `reaction` before the driver notices that it has changed sides.
+pub table Driver | title: Str   | manner: Str | closest: Int | widest: Int | reaction: Int {
+  mabel          | "Aunt Mabel" | "gentle"    | -180         | 1400        | 3000
+  tack           | "Mr Tack"    | "steady"    | -20          | 1000        | 1800
+  bobbin         | "Mme Bobbin" | "ruthless"  | 0            | 450         | 1000
+}
+
+// Nobody's finger can press twice in less than this much ledge.
+const shortest_stitch = 600
+
+// The seed decides how well the driver judges each danger in this round.
+pub fn Driver.presses(self, round: Round, team: Team, seed: Int) -> Bool {
+  bus = round.bus(team)
+  bus.is_racing() and bus.stitch >= shortest_stitch and @wanted_side(round, team, seed) != bus.side
+}
+
+// The passengers are on the front, so that's the place to be when nothing threatens.
+fn Driver.wanted_side(self, round: Round, team: Team, seed: Int) -> Side {
+  if @side_for_rival(round, team, seed) is some(side) { return side }
+  @side_for_obstacle(round, round.bus(team), seed) else :front
+}
+
+fn Driver.side_for_rival(self, round: Round, team: Team, seed: Int) -> Side? {
+  if not round.may_yet_meet() { return none }
+
+  // The gap closes at the speed of both buses, so the same nerve needs twice the margin.
+  if round.gap() > bus_length + 2 * @margin(seed, 0) { return none }
+  rival = round.bus(team.rival())
+  has_noticed = rival.travelled - (rival.holes.last() else 0) >= @reaction
+  seen_on = if has_noticed { rival.side } else { rival.side.other() }
+  own_side = round.bus(team).side
+  stands_firm = round.right_of_way() == team and (has_noticed or own_side == :front)
+  if stands_firm { own_side } else { seen_on.other() }
+}
+
+fn Driver.side_for_obstacle(self, round: Round, bus: Bus, seed: Int) -> Side? {
+  for obstacle in round.ledge.obstacles {
+    ahead = if bus.team == :red { obstacle.at - bus.place() } else { bus.place() - obstacle.at }
+    if ahead.abs() > reach + @widest { continue }
+
+    // Going in and coming out are judged separately.
+    danger = if ahead > 0 { obstacle.at } else { obstacle.at + 1 }
+    if ahead.abs() <= reach + @margin(seed, danger) { return obstacle.hazard.blocks.other() }
+  }
+
+  none
+}
+
+// The same danger always gets the same margin, so that the driver doesn't dither.
+fn Driver.margin(self, seed: Int, danger: Int) -> Int {
+  var rng = random.stream(seed, danger)
+  rng.between(@closest, @widest)
+}
