@@ -1,0 +1,89 @@
+// A whole match: a countdown, a race and a rest on each leg of the road, from the foot to the top.
+import ./bus { Team, ticks_a_second }
+import ./course { Leg }
+import ./driver { Driver }
+import ./round { Round }
+
+pub const beat_ticks = ticks_a_second * 7 / 10
+const countdown_ticks = 3 * beat_ticks
+const rest_ticks = ticks_a_second * 3 / 2
+
+pub type Phase = countdown(ticks_left: Int) | racing | resting(ticks_left: Int) | over
+
+// A bus that has no computer driver is driven by a person.
+pub data Seats { red: Driver? = none, blue: Driver? = none }
+
+pub fn Seats.driver(self, team: Team) -> Driver? {
+  if team == :red { @red } else { @blue }
+}
+
+pub type Contest {
+  pub readonly seed: u32,
+  pub readonly seats: Seats,
+  // There's a round for every leg, whether it's finished, being raced or still to come.
+  pub readonly rounds: List<Round>,
+  pub readonly index: Int = 0,
+  pub readonly phase: Phase = :countdown(countdown_ticks),
+}
+  claim 0 <= @index < @rounds.size
+
+pub fn Contest.new(seed: u32, seats: Seats, first_leg: Leg = :meadow) -> Contest {
+  Contest { seed, seats, rounds: Leg.all.map(leg => leg.lay_out(seed)), index: Int(first_leg) }
+}
+
+pub fn Contest.round(self) -> read Round { @rounds[@index] }
+
+pub fn Contest.leg(self) -> Leg { Leg.all[@index] }
+
+// Fares count only once their bus has reached the end of the ledge.
+pub fn delivered(round: Round, team: Team) -> Int {
+  if round.bus(team).has_arrived() { round.bus(team).fares } else { 0 }
+}
+
+pub fn Contest.score(self, team: Team) -> Int { @rounds.sum(round => delivered(round, team)) }
+
+// This is none while the scores are level.
+pub fn Contest.leader(self) -> Team? {
+  Team.all.first_where(team => @score(team) > @score(team.rival()))
+}
+
+// A person's press, which counts only during a race, and never for the computer's bus.
+pub fn Contest.press(edit self, team: Team) {
+  claim if old @phase != :racing or @seats.driver(team) is not none { identical(self, old self) }
+
+  if @phase == :racing and @seats.driver(team) is none { @rounds[@index].press(team) }
+}
+
+pub fn Contest.tick(edit self) {
+  // What's been sewn on an earlier leg stays as it is.
+  claim @index >= old @index and @rounds.size == old @rounds.size
+  claim every earlier in 0..old @index { identical(@rounds[earlier], (old @rounds)[earlier]) }
+
+  match @phase {
+    :countdown(left) => @phase = if left > 1 { :countdown(left - 1) } else { :racing }
+    :racing => @race()
+    :resting(left) => if left > 1 { @phase = :resting(left - 1) } else { @climb() }
+    :over => return
+  }
+}
+
+fn Contest.race(edit self) {
+  edit round = @rounds[@index]
+  for team in Team.all {
+    driver = @seats.driver(team) else continue
+    whims = (Int(@seed) * Leg.all.size + @index) * 2 + Int(team)
+    if driver.presses(round, team, whims) { round.press(team) }
+  }
+
+  round.tick()
+  if round.is_over() { @phase = :resting(rest_ticks) }
+}
+
+fn Contest.climb(edit self) {
+  if @index + 1 < @rounds.size {
+    @index += 1
+    @phase = :countdown(countdown_ticks)
+  } else {
+    @phase = :over
+  }
+}
