@@ -33,6 +33,10 @@ const stop_spacing = 2100
 const gold_spacing = 1200
 
 // The road doubles back at each hairpin, so the teams take turns to climb.
+pub fn Leg.uphill(self) -> Team {
+  if Int(self) % 2 == 0 { :red } else { :blue }
+}
+
 pub fn Leg.lay_out(self, seed: Int) -> Round {
   var rng = random.stream(seed, Int(self))
   var ledge = Ledge()
@@ -42,8 +46,7 @@ pub fn Leg.lay_out(self, seed: Int) -> Round {
     }
   }
 
-  uphill: Team = if Int(self) % 2 == 0 { :red } else { :blue }
-  Round(ledge, uphill, regulars(ledge, edit rng) + gold_queue(@gold_pairs))
+  Round(ledge, @uphill(), regulars(ledge, edit rng) + gold_queue(@gold_pairs))
 }
 
 // Each regular has a twin at the other end of the ledge, who waits for the other bus.
