@@ -1,11 +1,15 @@
 // The cloth, with all that's sewn on it before a match begins.
 import browser
 import random { Rng }
+import ../rules/course { Leg }
+import ../rules/ledge { ledge_length }
 import ./floss
-import ./layout { cloth_height, cloth_width }
+import ./lettering
+import ./motifs
+import ./layout { cloth_height, cloth_width, on_road }
 import ./mountain
 import ./needle { Pen }
-import ./patch { Patch }
+import ./patch { Patch, placed }
 import ./point { Point }
 
 pub fn embroidered(detail: F64) -> Patch {
@@ -13,7 +17,11 @@ pub fn embroidered(detail: F64) -> Patch {
     // The seed is fixed, so the cloth is the same when it's made again at another size.
     var rng = random.new(1)
     weave(pen, edit rng)
+    border(pen)
+    heading(pen)
+    sky(pen)
     mountain.embroider(pen, edit rng)
+    wildlife(pen, edit rng)
   })
 }
 
@@ -37,5 +45,59 @@ fn weave(pen: Pen, edit rng: Rng) {
     } else {
       pen.fill_rect(x, y, 1.4, length)
     }
+  }
+}
+
+fn border(pen: Pen) {
+  needle.running_stitch(pen, inset(12.0), floss.red, 2.2)
+  needle.back_stitch(pen, inset(58.0), floss.gold.darker(10), 2.2)
+  corners = inset(35.0)
+  for i in 1..corners.size { motifs.vine(pen, corners[i - 1], corners[i]) }
+}
+
+// A line all the way round the cloth, this far in from its edge.
+fn inset(margin: F64) -> List<Point> {
+  (right, bottom) = (cloth_width - margin, cloth_height - margin)
+  start = Point(margin, margin)
+  [start, Point(right, margin), Point(right, bottom), Point(margin, bottom), start]
+}
+
+fn heading(pen: Pen) {
+  lettering.write(pen, "RIGHT", Point(405.0, 132.0), floss.red, 10.5)
+  lettering.write(pen, "OF", Point(688.0, 140.0), floss.gold.darker(12), 8.0)
+  lettering.write(pen, "STITCH", Point(1003.0, 132.0), floss.blue, 10.5)
+
+  // No sampler is complete without its alphabet.
+  alphabet = "ABCDEFGHIJKLMNOPQRSTUVWXYZ * 1234567890"
+  lettering.write(pen, alphabet, Point(cloth_width / 2.0, 1866.0), floss.pine.lighter(12), 4.6)
+}
+
+fn sky(pen: Pen) {
+  motifs.sun(pen, Point(1250.0, 250.0))
+  for (x, y) in [(190.0, 262.0), (545.0, 250.0), (905.0, 240.0)] { motifs.cloud(pen, Point(x, y)) }
+}
+
+// The goats keep off the road, where they could be taken for obstacles.
+fn wildlife(pen: Pen, edit rng: Rng) {
+  for top in [Point(400.0, 272.0), Point(1208.0, 347.0)] {
+    placed(pen, top, () => motifs.goat(pen))
+  }
+
+  for leg in Leg.all {
+    for place in 2000..ledge_length - 1000 by 3700 {
+      at = on_road(leg, place + rng.between(-900, 900)).moved(0.0, 24.0 + 14.0 * rng.float())
+      motifs.flower(pen, at, 5.0, floss.snow)
+    }
+
+    if leg == :meadow { continue }
+    placed(
+      pen,
+      on_road(leg, leg.uphill().place_after(ledge_length + 1800)).moved(0.0, 98.0),
+      () => {
+        if leg.uphill() == :red { pen.scale(-1, 1) }
+        motifs.tussock(pen)
+        motifs.goat(pen)
+      },
+    )
   }
 }

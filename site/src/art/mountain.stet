@@ -6,11 +6,12 @@ import ../rules/course { Leg }
 import ../rules/ledge { ledge_length }
 import ./floss { Floss }
 import ./layout { cloth_width, hairpin_radius, on_road }
+import ./motifs
 import ./needle { Pen, Strand }
 import ./point { Point }
 
 const edge = 72.0
-const skyline_foot = 590.0
+const skyline_foot = 535.0
 
 // The ground turns from grass to heather to ice as the road climbs.
 table ground(leg: Leg) -> Floss {
@@ -23,16 +24,17 @@ table ground(leg: Leg) -> Floss {
 }
 
 pub fn embroider(pen: Pen, edit rng: Rng) {
-  for (x, y, spread) in [(400.0, 300.0, 250.0), (1030.0, 285.0, 270.0)] {
+  for (x, y, spread) in [(400.0, 270.0, 250.0), (1030.0, 262.0, 270.0)] {
     peak(pen, Point(x, y), spread, Floss(225, 26, 70))
   }
 
-  for (x, y, spread) in [(232.0, 385.0, 160.0), (1208.0, 375.0, 160.0), (720.0, 225.0, 310.0)] {
+  for (x, y, spread) in [(232.0, 350.0, 160.0), (1208.0, 345.0, 160.0), (720.0, 205.0, 310.0)] {
     peak(pen, Point(x, y), spread, Floss(205, 28, 54))
   }
 
+  tree_line(pen, edit rng)
   for leg in reverse Leg.all {
-    foothills(pen, leg, edit rng)
+    distant_woods(pen, leg, edit rng)
     cliff(pen, leg, edit rng)
   }
 
@@ -43,8 +45,8 @@ fn peak(pen: Pen, top: Point, spread: F64, colour: Floss) {
   (left, right) = (Point(top.x - spread, skyline_foot), Point(top.x + spread, skyline_foot))
   foot = left.toward(right, 0.62)
   elbow = top.toward(foot, 0.45).moved(-spread * 0.16, 0.0)
-  needle.satin(pen, [top, elbow, foot, left], colour.lighter(9), -0.9, width: 3.0)
-  needle.satin(pen, [top, right, foot, elbow], colour.darker(7), 0.9, width: 3.0)
+  needle.satin(pen, [top, elbow, foot, left], colour.lighter(9), -1.15, width: 3.0)
+  needle.satin(pen, [top, right, foot, elbow], colour.darker(7), 1.15, width: 3.0)
   for (side, snow, angle) in [(left, floss.snow, -1.25), (right, Floss(210, 36, 86), 1.25)] {
     rim = top.toward(side, 0.36)
     notch = top.toward(rim.toward(elbow, 0.25), 0.76)
@@ -55,17 +57,22 @@ fn peak(pen: Pen, top: Point, spread: F64, colour: Floss) {
 }
 
 // These are kept pale, since the race is drawn over them.
-fn foothills(pen: Pen, leg: Leg, edit rng: Rng) {
-  pen.global_alpha = 0.17
-  for place in 4000..ledge_length by 8000 {
-    (left, right) = (on_road(leg, place - 5200), on_road(leg, place + 5200))
-    top = on_road(leg, place + rng.between(-1500, 1500)).moved(0.0, -70.0 - 45.0 * rng.float())
-    foot = left.toward(right, 0.6)
-    needle.satin(pen, [left, top, foot], ground(leg).lighter(28), -0.75, width: 3.0)
-    needle.satin(pen, [foot, top, right], ground(leg).lighter(10), 0.75, width: 3.0)
+fn distant_woods(pen: Pen, leg: Leg, edit rng: Rng) {
+  pen.global_alpha = 0.2
+  for place in 1500..ledge_length by 1500 {
+    if rng.chance(0.35) { continue }
+    foot = on_road(leg, place + rng.between(-400, 400)).moved(0.0, -8.0)
+    motifs.fir(pen, foot, 42.0 + 48.0 * rng.float(), ground(leg).lighter(8))
   }
 
   pen.global_alpha = 1
+}
+
+fn tree_line(pen: Pen, edit rng: Rng) {
+  for x in 90..=1350 by 15 {
+    foot = Point(F64(x), skyline_foot + 4.0 + 8.0 * rng.float())
+    motifs.fir(pen, foot, 34.0 + 26.0 * rng.float(), floss.pine.lighter(rng.between(-4, 12)))
+  }
 }
 
 // The drop below a ledge is in long-and-short stitch, with each row darker than the one beneath.

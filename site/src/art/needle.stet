@@ -39,6 +39,12 @@ pub fn dot(pen: Pen, centre: Point, radius: F64, style: Str) {
   pen.fill()
 }
 
+pub fn trace_outline(pen: Pen, outline: [Point]) {
+  pen.begin_path()
+  for corner in outline { pen.line_to(corner.x, corner.y) }
+  pen.close_path()
+}
+
 // Cuts a line into stitches of about this length, each of which covers a share of its part.
 fn divided(line: [Point], length: F64, share: F64) -> List<Strand> {
   var strands = List<Strand>()
@@ -98,6 +104,10 @@ fn crossings(outline: [Point], y: F64) -> List<F64> {
 const grain = [0, 1, 0, 2, 1, 0, 2]
 
 pub fn satin(pen: Pen, outline: [Point], colour: Floss, angle: F64, width: F64 = 2.0) {
+  trace_outline(pen, outline)
+  pen.fill_style = colour.darker(4).css()
+  pen.fill()
+
   var batches = List.filled(3, List<Strand>())
   for i, strand in hatched(outline, angle, width * 1.1) {
     batches[grain[i % grain.size]].push(strand)
@@ -111,4 +121,12 @@ pub fn french_knot(pen: Pen, centre: Point, colour: Floss, radius: F64) {
   dot(pen, centre, radius, colour.darker(7).css())
   dot(pen, centre.moved(-radius * 0.15, -radius * 0.2), radius * 0.7, colour.lighter(5).css())
   dot(pen, centre, radius * 0.22, colour.darker(16).css())
+}
+
+// Straight stitches that spread from a centre, as petals or rays do.
+pub fn rays(centre: Point, count: Size, inner: F64, outer: F64) -> List<Strand> {
+  List.filled_by(count, i => {
+    angle = math.tau * F64(i) / F64(count)
+    (centre.along(angle, inner), centre.along(angle, outer))
+  })
 }

@@ -24,3 +24,10 @@ pub fn Point.turned(self, angle: F64) -> Point {
 pub fn shape(corners: [(Int, Int)]) -> List<Point> {
   corners.map(((x, y)) => Point(F64(x), F64(y)))
 }
+
+pub fn oval(centre: Point, half_width: F64, half_height: F64) -> List<Point> {
+  List.filled_by(24, i => {
+    angle = F64(i * 15).to_radians()
+    centre.moved(angle.cos() * half_width, angle.sin() * half_height)
+  })
+}
