@@ -1,19 +1,17 @@
-import browser
-import ./art/cloth
+import ./game
+import ./stage { Stage }
 
-fn show_cloth(canvas: HTMLCanvasElement) {
-  pen = canvas.get_context("2d") else return
-  cloth.embroidered(1.0).draw(pen)
+fn hear_key(event: KeyEvent) {
+  if event.repeat { return }
+  match event.key.lower_ascii() {
+    "a" => game.press(:red)
+    "l" => game.press(:blue)
+    else => return
+  }
 }
 
 view Page() {
-  <main>
-    <canvas
-      width="1440"
-      height="1960"
-      role="img"
-      aria-label="A mountain road"
-      on.mount={show_cloth(element)}
-    ></canvas>
+  <main on.keydown={hear_key(event)}>
+    <Stage/>
   </main>
 }

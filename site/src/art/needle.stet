@@ -46,7 +46,7 @@ pub fn trace_outline(pen: Pen, outline: [Point]) {
 }
 
 // Cuts a line into stitches of about this length, each of which covers a share of its part.
-fn divided(line: [Point], length: F64, share: F64) -> List<Strand> {
+pub fn divided(line: [Point], length: F64, share: F64) -> List<Strand> {
   var strands = List<Strand>()
   for i in 1..line.size {
     (from, to) = (line[i - 1], line[i])

@@ -1,0 +1,58 @@
+// Which part of the cloth is on the screen.
+import ../rules/contest { Contest }
+import ../rules/course { Leg }
+import ../rules/ledge { middle }
+import ./layout { cloth_height, cloth_width, on_road }
+import ./point { Point }
+
+// The part of the cloth that has to be in view. A screen of another shape shows more.
+pub data Shot { centre: Point, size: Point }
+
+pub const whole_sampler = Shot {
+  centre: Point(cloth_width / 2.0, cloth_height / 2.0),
+  size: Point(cloth_width + 70.0, cloth_height + 70.0),
+}
+
+const ledge_height = 340.0
+
+// Each driver can see at least this far ahead.
+const view_ahead = 300.0
+
+pub fn whole_ledge(leg: Leg) -> Shot {
+  Shot { centre: on_road(leg, middle).moved(0.0, -50.0), size: Point(cloth_width, ledge_height) }
+}
+
+// Leans in as the buses close on each other, until the view is `narrowest` wide.
+pub fn both_buses(contest: Contest, narrowest: F64) -> Shot {
+  red = on_road(contest.leg(), contest.round().red.place())
+  blue = on_road(contest.leg(), contest.round().blue.place())
+  width = ((red.x - blue.x).abs() + 2.0 * view_ahead).clamp(narrowest, cloth_width)
+  Shot {
+    centre: Point((red.x + blue.x) / 2.0, whole_ledge(contest.leg()).centre.y),
+    size: Point(width, ledge_height),
+  }
+}
+
+pub fn Shot.toward(self, other: Shot, fraction: F64) -> Shot {
+  Shot { centre: @centre.toward(other.centre, fraction), size: @size.toward(other.size, fraction) }
+}
+
+// The screen's pixels to each unit of the cloth.
+pub fn Shot.scale(self, screen: Point) -> F64 { min(screen.x / @size.x, screen.y / @size.y) }
+
+// The point of the cloth that's at the top left corner of the screen.
+pub fn Shot.corner(self, screen: Point) -> Point {
+  scale = @scale(screen)
+  Point(
+    start(@centre.x, screen.x / scale, cloth_width),
+    start(@centre.y, screen.y / scale, cloth_height),
+  )
+}
+
+// A view stays on the cloth if it fits there, and otherwise has the cloth in its middle.
+fn start(centre: F64, seen: F64, whole: F64) -> F64 {
+  if seen >= whole { (whole - seen) / 2.0 } else { (centre - seen / 2.0).clamp(0.0, whole - seen) }
+}
+
+expect start(50.0, 40.0, 100.0) == 30.0 and start(95.0, 40.0, 100.0) == 60.0
+expect start(95.0, 120.0, 100.0) == -10.0

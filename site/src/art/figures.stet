@@ -1,0 +1,49 @@
+// The things that take part in a race. Each stands at the origin, in the middle of the road.
+import ./floss { Floss }
+import ./needle { Pen }
+import ./point { Point, oval, shape }
+
+const upright = 1.5
+const window_centres = [-25, -12, 1, 15]
+const skin = Floss(24, 62, 74)
+
+// The bus faces right, and has a needle for a bumper.
+pub fn bus(pen: Pen, colour: Floss) {
+  needle.satin(pen, box(-24, -54, -7, -44), floss.bark.lighter(12), 0.0)
+  needle.satin(pen, box(-3, -51, 10, -44), floss.leaf, upright)
+  cabin = shape([(-35, -24), (-35, -38), (-30, -44), (19, -44), (24, -39), (26, -24)])
+  needle.satin(pen, cabin, floss.snow, upright)
+  body = shape([(-35, -25), (27, -25), (34, -22), (36, -8), (-36, -8)])
+  needle.satin(pen, body, colour, 1.2)
+  for x in window_centres {
+    needle.satin(pen, box(x - 4, -38, x + 5, -28), floss.sky, -0.8)
+  }
+
+  needle.back_stitch(pen, cabin, colour.darker(8), 3.2)
+  needle.running_stitch(pen, shape([(-33, -20), (33, -20)]), floss.snow, 1.4)
+  needle.sew(pen, [(Point(24.0, -9.0), Point(40.0, -9.0))], floss.stone.lighter(32), 2.6)
+  needle.french_knot(pen, Point(34.0, -19.0), floss.gold.lighter(12), 3.2)
+  for x in [-21.0, 19.0] { wheel(pen, Point(x, -6.0)) }
+  head(pen, Point(16.0, -31.0), floss.ink)
+}
+
+fn box(left: Int, top: Int, right: Int, bottom: Int) -> List<Point> {
+  shape([(left, top), (right, top), (right, bottom), (left, bottom)])
+}
+
+fn wheel(pen: Pen, hub: Point) {
+  needle.satin(pen, oval(hub, 7.0, 7.0), floss.ink, 0.7)
+  needle.sew(pen, needle.rays(hub, 8, 1.0, 3.8), floss.snow, 1.2)
+}
+
+fn head(pen: Pen, centre: Point, hat: Floss) {
+  needle.dot(pen, centre, 3.6, skin.css())
+  needle.sew(pen, [(centre.moved(-2.5, -3.5), centre.moved(3.0, -3.5))], hat, 2.8)
+}
+
+// The windows fill up as the fares mount.
+pub fn riders(pen: Pen, fares: Int) {
+  for seat, x in window_centres[..3] {
+    if fares > 2 * seat { head(pen, Point(F64(x), -31.0), floss.bark) }
+  }
+}

@@ -1,0 +1,60 @@
+// Draws one round on its ledge, whether it's finished, being raced or still to come.
+import browser
+import ../rules/bus { Bus, Team }
+import ../rules/course { Leg }
+import ../rules/round { Round }
+import ./bulge
+import ./figures
+import ./floss
+import ./layout { on_road, slope }
+import ./needle { Pen }
+import ./patch { placed }
+import ./thread
+import ./workbox { Workbox }
+
+// A bus's depth runs from 0 on the front to 1 on the back, and there's one for each team.
+pub fn draw(pen: Pen, workbox: Workbox, leg: Leg, round: Round, depths: [F64]) {
+  teams = Team.all.filter(team => not round.bus(team).is_unpicked)
+  for team in teams {
+    bus_beneath(pen, workbox, leg, round.bus(team), depths[Int(team)])
+  }
+
+  for team in Team.all { thread.draw(pen, leg, round.bus(team)) }
+  for team in teams {
+    bus_on_top(pen, workbox, leg, round.bus(team), depths[Int(team)])
+  }
+}
+
+fn bus_beneath(pen: Pen, workbox: Workbox, leg: Leg, bus: Bus, depth: F64) {
+  facing_ahead(pen, leg, bus, () => {
+    pen.global_alpha = depth
+    workbox.bulges[Int(bus.team)].draw(pen)
+  })
+}
+
+// A diving bus tips onto its nose and sinks through the road, which hides what's below it.
+fn bus_on_top(pen: Pen, workbox: Workbox, leg: Leg, bus: Bus, depth: F64) {
+  if depth == 1.0 { return }
+  facing_ahead(pen, leg, bus, () => {
+    pen.begin_path()
+    pen.rect(-70, -100, 140, 105)
+    pen.clip()
+
+    bounce = if bus.is_racing() { (F64(bus.travelled) / 330.0).sin().abs() * 1.6 } else { 0.0 }
+    pen.translate(0, depth * 48.0 - bounce)
+    pen.rotate(if bus.side == :back { depth } else { -depth })
+    workbox.buses[Int(bus.team)].draw(pen)
+    figures.riders(pen, bus.fares)
+  })
+}
+
+// Draws with the origin under the bus, and its way ahead to the right.
+fn facing_ahead(pen: Pen, leg: Leg, bus: Bus, drawing: fn()) {
+  placed(pen, on_road(leg, bus.place()).moved(shudder(bus), 0.0), () => {
+    pen.rotate(slope(leg))
+    if bus.team == :blue { pen.scale(-1, 1) }
+    drawing()
+  })
+}
+
+fn shudder(bus: Bus) -> F64 { (F64(bus.stall) / 3.0).sin() * F64(bus.stall) / 30.0 }

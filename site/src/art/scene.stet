@@ -1,0 +1,43 @@
+// The picture of a match, with the movement that the rules know nothing about.
+import browser
+import ../rules/bus { Team }
+import ../rules/contest { Contest }
+import ../rules/course { Leg }
+import ./camera { Shot }
+import ./needle { Pen }
+import ./point { Point }
+import ./race
+import ./workbox { Workbox }
+
+const dive_seconds = 0.13
+
+pub type Scene { shot: Shot, depths: List<F64> = [0.0, 0.0] }
+
+pub fn Scene.new(shot: Shot) -> Scene { Scene { shot } }
+
+pub fn Scene.move_camera(edit self, wanted: Shot, fraction: F64) {
+  @shot = @shot.toward(wanted, fraction)
+}
+
+pub fn Scene.advance(edit self, contest: Contest, seconds: F64) {
+  for team in Team.all {
+    bus = contest.round().bus(team)
+
+    // A bus that arrives on the back comes up to let its passengers off.
+    sinking = if bus.side == :back and bus.is_racing() { seconds } else { -seconds }
+    @depths[Int(team)] = (@depths[Int(team)] + sinking / dive_seconds).clamp(0.0, 1.0)
+  }
+}
+
+pub fn Scene.draw(self, pen: Pen, workbox: Workbox, contest: Contest, screen: Point) {
+  (scale, corner) = (@shot.scale(screen), @shot.corner(screen))
+  pen.reset_transform()
+  pen.clear_rect(0, 0, screen.x, screen.y)
+  pen.scale(scale, scale)
+  pen.translate(-corner.x, -corner.y)
+  workbox.cloth.draw(pen)
+  for index in 0..=contest.index {
+    depths: List<F64> = if index == contest.index { @depths } else { [0.0, 0.0] }
+    race.draw(pen, workbox, Leg.all[index], contest.rounds[index], depths)
+  }
+}

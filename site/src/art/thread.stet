@@ -1,0 +1,39 @@
+// The thread that a bus trails along its ledge.
+import ../rules/bus { Bus, Team }
+import ../rules/course { Leg }
+import ./floss { Floss }
+import ./layout { on_road }
+import ./needle { Pen, Strand }
+import ./point { Point }
+
+// The two threads lie side by side on the road, so that neither hides the other.
+pub table lane(team: Team) -> F64 {
+  :red  => -4.0
+  :blue => 4.0
+}
+
+pub fn point_after(leg: Leg, team: Team, travelled: Int) -> Point {
+  on_road(leg, team.place_after(travelled)).moved(0.0, lane(team))
+}
+
+// A bus starts on the front, so every second stitch is on the back, and barely shows through.
+pub fn draw(pen: Pen, leg: Leg, bus: Bus) {
+  colour = floss.of_team(bus.team)
+  ends = ([0] + bus.holes + [bus.travelled]).map(distance => point_after(leg, bus.team, distance))
+  for i in 1..ends.size {
+    needle.dot(pen, ends[i - 1], 3.6, floss.ink.css(0.6))
+    if i % 2 == 1 {
+      cord(pen, ends[i - 1], ends[i], colour)
+    } else {
+      needle.stroke(pen, needle.divided(ends[i - 1..i + 1], 8.0, 0.3), colour.css(0.45), 2.6)
+    }
+  }
+}
+
+pub fn cord(pen: Pen, from: Point, to: Point, colour: Floss) {
+  needle.sew(pen, [(from, to)], colour.darker(9), 4.8)
+  twist = (to.y - from.y).atan2(to.x - from.x) - 0.6
+  plies: List<Strand> = needle.divided([from, to], 6.0, 0.5)
+    .map(((_, at)) => (at.along(twist, -2.2), at.along(twist, 2.2)))
+  needle.stroke(pen, plies, colour.lighter(12).css(), 2.0)
+}

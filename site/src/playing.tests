@@ -1,0 +1,39 @@
+// Helpers for the tests that play the game in a browser.
+import test_tabs { BrowserTab, TestColor, css, open_blank_tab }
+import ./art/camera { Shot }
+import ./art/layout { on_road }
+import ./art/point { Point }
+import ./rules/course { Leg }
+
+// With motion reduced the camera holds still, so a test knows where on the screen to look.
+pub fn open_game() -> BrowserTab {
+  tab = open_blank_tab()
+  tab.resize(960, 600)
+  tab.set_reduced_motion(true)
+  tab.visit("/?pattern=12")
+  tab.set_frame_rate(10)
+  tab
+}
+
+pub fn colour_on_cloth(tab: BrowserTab, shot: Shot, at: Point) -> TestColor {
+  box = tab.bounding_box(css("canvas"))
+  screen = Point(box.width, box.height)
+  (scale, corner) = (shot.scale(screen), shot.corner(screen))
+  tab.color_at(css("canvas"), (at.x - corner.x) * scale, (at.y - corner.y) * scale)
+}
+
+pub type Shade = red | blue | gold | purple | dark | pale
+
+pub fn shade(colour: TestColor) -> Shade {
+  (r, g, b) = (colour.r, colour.g, colour.b)
+  if r > 2 * g { return :red }
+  if b > 2 * r { return :blue }
+  if r > 190 and g > b + 70 { return :gold }
+  if min(r, b) > g + 15 { return :purple }
+  if max(r, max(g, b)) < 150 { :dark } else { :pale }
+}
+
+// What's drawn at a place on the leg that's being raced, this high above the middle of the road.
+pub fn seen_at(tab: BrowserTab, place: Int, height: F64, leg: Leg = :meadow) -> Shade {
+  shade(colour_on_cloth(tab, camera.whole_ledge(leg), on_road(leg, place).moved(0.0, -height)))
+}

@@ -1,0 +1,70 @@
+// The canvas, and the loop that runs the game and draws it.
+import browser
+import ./art/camera { Shot }
+import ./art/layout { cloth_width }
+import ./art/point { Point }
+import ./art/scene { Scene }
+import ./art/workbox { Workbox }
+import ./game
+
+// After a longer hitch than this, the game slows down and doesn't jump ahead.
+const longest_frame_ms = 100.0
+const camera_lag_ms = 320.0
+
+pub view Stage() {
+  <canvas
+    role="img"
+    aria-label="Two buses on an embroidered mountain road"
+    on.mount={await run(element)}
+  ></canvas>
+}
+
+fn run(canvas: HTMLCanvasElement) {
+  pen = canvas.get_context("2d") else return
+  var workbox = Workbox(detail_needed())
+  var scene = Scene(wanted_shot())
+  var last_frame = await Window.next_frame()
+  loop {
+    now = await Window.next_frame()
+    ms = min(now - last_frame, longest_frame_ms)
+    last_frame = now
+    game.advance(ms)
+    scene.advance(game.contest, ms / 1000.0)
+    scene.move_camera(wanted_shot(), if prefers_stillness() { 1.0 } else { ms / camera_lag_ms })
+
+    if workbox.detail != detail_needed() { workbox = Workbox(detail_needed()) }
+    scene.draw(pen, workbox, game.contest, fit_pixels(canvas))
+  }
+}
+
+fn wanted_shot() -> Shot {
+  match game.contest.phase {
+    :over => camera.whole_sampler
+    :racing if not prefers_stillness() =>
+      camera.both_buses(game.contest, window_width().clamp(600.0, 1050.0))
+    else => camera.whole_ledge(game.contest.leg())
+  }
+}
+
+fn prefers_stillness() -> Bool { Window.matches_media("(prefers-reduced-motion: reduce)") }
+
+fn window_width() -> F64 { F64(Window.size().0) }
+
+fn pixel_ratio() -> F64 { min(window.device_pixel_ratio, 2.0) }
+
+// This goes in steps, so that the cloth is seldom sewn again while a window is being resized.
+fn detail_needed() -> F64 {
+  ((window_width() * pixel_ratio() / cloth_width * 2.5).ceil() / 2.0).clamp(1.0, 2.0)
+}
+
+// Gives the canvas a pixel for each of the screen's, and returns its size.
+fn fit_pixels(canvas: HTMLCanvasElement) -> Point {
+  width = (F64(canvas.client_width) * pixel_ratio()).round().to_int_clamped(1)
+  height = (F64(canvas.client_height) * pixel_ratio()).round().to_int_clamped(1)
+  if (canvas.width, canvas.height) != (width, height) {
+    canvas.width = width
+    canvas.height = height
+  }
+
+  Point(F64(width), F64(height))
+}
