@@ -5,6 +5,10 @@ import ./art/layout { on_road }
 import ./art/point { Point }
 import ./rules/course { Leg }
 
+// In pattern 12, each bus has the same first ledge ahead of it. There's a rockfall at 12,246, its
+// own passengers wait at 9,700, 16,000, 22,300, 35,800, 37,900, 48,400, 50,500 and 52,600, and the
+// gold ones wait at 26,800, 28,000 and 29,200.
+//
 // With motion reduced the camera holds still, so a test knows where on the screen to look.
 pub fn open_game() -> BrowserTab {
   tab = open_blank_tab()

@@ -15,3 +15,41 @@ test "a bus and its thread show on the front, and vanish under the linen at a pr
   wait(200ms)
   expect seen_at(tab, 8800, 14.0) == :red
 }
+
+test "rockfalls and passengers are drawn where they are, and a passenger goes on boarding" {
+  tab = open_game()
+  wait(500ms)
+  expect [12_246, 43_754].map(place => seen_at(tab, place, 10.0)) == [:dark, :dark]
+  expect [3400, 9700, 28_000, 52_600].map(place => seen_at(tab, place, 22.0))
+    == [:blue, :red, :gold, :red]
+  wait(5500ms)
+  expect [3400, 9700].map(place => seen_at(tab, place, 22.0)) == [:blue, :pale]
+}
+
+test "the second ledge shows its knots through the linen" {
+  tab = open_game()
+  wait(16s)
+  expect [18_382, 37_618].map(place => seen_at(tab, place, 19.0, leg: :granny))
+    == [:purple, :purple]
+}
+
+// The buses stand still while they're snagged on the first rockfalls, from about 3.9 to 4.5
+// seconds.
+test "the bus with right of way flies gold, and the other is warned only on the same side" {
+  tab = open_game()
+  wait(4200ms)
+  expect seen_at(tab, 9000, 80.5) == :gold and seen_at(tab, 46_500, 80.5) == :dark
+  tab.press("l")
+  wait(100ms)
+  expect seen_at(tab, 9000, 80.5) == :gold and seen_at(tab, 46_500, 80.5) == :pale
+}
+
+test "the gold goes over to the other bus as soon as its stitch is the longer" {
+  tab = open_game()
+  wait(2400ms)
+  tab.press("a")
+  tab.press("a")
+  wait(1300ms)
+  expect seen_at(tab, 5000, 80.5) == :dark and seen_at(tab, 50_000, 80.5) == :gold
+  expect seen_at(tab, 4000, 9.0) != :gold and seen_at(tab, 52_000, 1.0) == :gold
+}

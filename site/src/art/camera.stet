@@ -5,8 +5,9 @@ import ../rules/ledge { middle }
 import ./layout { cloth_height, cloth_width, on_road }
 import ./point { Point }
 
-// The part of the cloth that has to be in view. A screen of another shape shows more.
-pub data Shot { centre: Point, size: Point }
+// The part of the cloth that has to be in view. A screen of another shape shows more. `veil` is how
+// much of the cloth away from the race is hidden.
+pub data Shot { centre: Point, size: Point, veil: F64 = 0.0 }
 
 pub const whole_sampler = Shot {
   centre: Point(cloth_width / 2.0, cloth_height / 2.0),
@@ -19,7 +20,11 @@ const ledge_height = 340.0
 const view_ahead = 300.0
 
 pub fn whole_ledge(leg: Leg) -> Shot {
-  Shot { centre: on_road(leg, middle).moved(0.0, -50.0), size: Point(cloth_width, ledge_height) }
+  Shot {
+    centre: on_road(leg, middle).moved(0.0, -50.0),
+    size: Point(cloth_width, ledge_height),
+    veil: 0.5,
+  }
 }
 
 // Leans in as the buses close on each other, until the view is `narrowest` wide.
@@ -27,14 +32,20 @@ pub fn both_buses(contest: Contest, narrowest: F64) -> Shot {
   red = on_road(contest.leg(), contest.round().red.place())
   blue = on_road(contest.leg(), contest.round().blue.place())
   width = ((red.x - blue.x).abs() + 2.0 * view_ahead).clamp(narrowest, cloth_width)
+  wide = whole_ledge(contest.leg())
   Shot {
-    centre: Point((red.x + blue.x) / 2.0, whole_ledge(contest.leg()).centre.y),
+    ..wide,
+    centre: Point((red.x + blue.x) / 2.0, wide.centre.y),
     size: Point(width, ledge_height),
   }
 }
 
 pub fn Shot.toward(self, other: Shot, fraction: F64) -> Shot {
-  Shot { centre: @centre.toward(other.centre, fraction), size: @size.toward(other.size, fraction) }
+  Shot {
+    centre: @centre.toward(other.centre, fraction),
+    size: @size.toward(other.size, fraction),
+    veil: @veil + (other.veil - @veil) * fraction,
+  }
 }
 
 // The screen's pixels to each unit of the cloth.

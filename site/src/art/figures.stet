@@ -47,3 +47,32 @@ pub fn riders(pen: Pen, fares: Int) {
     if fares > 2 * seat { head(pen, Point(F64(x), -31.0), floss.bark) }
   }
 }
+
+// A passenger waves from the verge. Those in gold wear a top hat, so that colour isn't the only
+// clue.
+pub fn passenger(pen: Pen, coat: Floss) {
+  for x in [-2, 2] {
+    needle.back_stitch(pen, shape([(x, -10), (x, -19)]), floss.ink, 2.2)
+  }
+
+  needle.back_stitch(pen, shape([(3, -30), (11, -41)]), coat.darker(6), 2.8)
+  needle.satin(pen, shape([(-3, -32), (3, -32), (7, -17), (-7, -17)]), coat, upright)
+  needle.french_knot(pen, Point(0.0, -37.0), skin, 4.6)
+  needle.sew(pen, [(Point(-5.5, -41.0), Point(5.5, -41.0))], coat.darker(8), 2.4)
+  needle.satin(pen, box(-3, if coat == floss.gold { -51 } else { -44 }, 3, -42), coat, upright)
+}
+
+// A heap of boulders, with more stones on their way down.
+pub fn rockfall(pen: Pen) {
+  for (x, y) in [(-9, -62), (8, -74), (-3, -87)] {
+    needle.running_stitch(pen, shape([(x, y - 5), (x - 2, y - 14)]), floss.stone.lighter(15), 1.4)
+    needle.french_knot(pen, Point(F64(x), F64(y)), floss.stone.lighter(6), 3.8)
+  }
+
+  boulder = shape([(-11, 3), (-8, -7), (2, -10), (10, -4), (11, 6), (2, 10), (-7, 9)])
+  for i, centre in shape([(1, -39), (-8, -22), (9, -22), (-11, -4), (11, -3), (0, -10)]) {
+    outline = boulder.map(corner => corner.turned(F64(i)).moved(centre.x, centre.y))
+    needle.satin(pen, outline, floss.stone.lighter(i % 3 * 6 - 5), F64(i) * 0.9)
+    needle.back_stitch(pen, outline + [outline[0]], floss.ink, 1.4)
+  }
+}

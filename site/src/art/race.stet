@@ -1,28 +1,67 @@
-// Draws one round on its ledge, whether it's finished, being raced or still to come.
+// Draws one round on its ledge, whether it's finished or being raced.
 import browser
 import ../rules/bus { Bus, Team }
 import ../rules/course { Leg }
+import ../rules/ledge { Hazard }
+import ../rules/passenger { Passenger }
 import ../rules/round { Round }
 import ./bulge
 import ./figures
 import ./floss
 import ./layout { on_road, slope }
 import ./needle { Pen }
-import ./patch { placed }
+import ./patch { Patch, placed }
+import ./pennants
 import ./thread
 import ./workbox { Workbox }
 
 // A bus's depth runs from 0 on the front to 1 on the back, and there's one for each team.
 pub fn draw(pen: Pen, workbox: Workbox, leg: Leg, round: Round, depths: [F64]) {
   teams = Team.all.filter(team => not round.bus(team).is_unpicked)
+  obstacles(pen, workbox.knot, leg, round, :knot)
   for team in teams {
     bus_beneath(pen, workbox, leg, round.bus(team), depths[Int(team)])
   }
 
+  pennants.gild_longer_stitch(pen, leg, round)
   for team in Team.all { thread.draw(pen, leg, round.bus(team)) }
+
+  obstacles(pen, workbox.rockfall, leg, round, :rockfall)
+  passengers(pen, workbox, leg, round)
   for team in teams {
     bus_on_top(pen, workbox, leg, round.bus(team), depths[Int(team)])
   }
+
+  pennants.draw(pen, leg, round)
+}
+
+fn obstacles(pen: Pen, picture: Patch, leg: Leg, round: Round, hazard: Hazard) {
+  for obstacle in round.ledge.obstacles {
+    if obstacle.hazard == hazard { picture.draw(pen, on_road(leg, obstacle.at)) }
+  }
+}
+
+fn passengers(pen: Pen, workbox: Workbox, leg: Leg, round: Round) {
+  for passenger in round.waiting {
+    at = on_road(leg, passenger.at).moved(0.0, -hop(passenger, round))
+    match passenger.waits_for {
+      some(team) => workbox.regulars[Int(team)].draw(pen, at)
+      none => workbox.gold_passenger.draw(pen, at)
+    }
+  }
+}
+
+// Passengers jump up and down as their bus draws near.
+fn hop(passenger: Passenger, round: Round) -> F64 {
+  for team in Team.all {
+    if passenger.waits_for == team.rival() or not round.bus(team).is_racing() { continue }
+    distance = (round.bus(team).place() - passenger.at).abs()
+    if distance < 7000 {
+      return 5.0 * (F64(round.bus(team).travelled + passenger.at) / 450.0).sin().abs()
+    }
+  }
+
+  0.0
 }
 
 fn bus_beneath(pen: Pen, workbox: Workbox, leg: Leg, bus: Bus, depth: F64) {

@@ -7,6 +7,7 @@ import ./camera { Shot }
 import ./needle { Pen }
 import ./point { Point }
 import ./race
+import ./veil
 import ./workbox { Workbox }
 
 const dive_seconds = 0.13
@@ -36,8 +37,10 @@ pub fn Scene.draw(self, pen: Pen, workbox: Workbox, contest: Contest, screen: Po
   pen.scale(scale, scale)
   pen.translate(-corner.x, -corner.y)
   workbox.cloth.draw(pen)
-  for index in 0..=contest.index {
-    depths: List<F64> = if index == contest.index { @depths } else { [0.0, 0.0] }
-    race.draw(pen, workbox, Leg.all[index], contest.rounds[index], depths)
+  for index in 0..contest.index {
+    race.draw(pen, workbox, Leg.all[index], contest.rounds[index], [0.0, 0.0])
   }
+
+  veil.draw(pen, contest.leg(), @shot.veil)
+  race.draw(pen, workbox, contest.leg(), contest.round(), @depths)
 }
