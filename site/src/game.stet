@@ -2,18 +2,41 @@
 import router
 import ./rules/bus { Team, ticks_a_second }
 import ./rules/contest { Contest, Seats }
+import ./rules/driver { Driver }
 
 const tick_ms = 1000.0 / F64(ticks_a_second)
 
-pub var contest = Contest(choose_pattern(), Seats {})
+pub type Screen = menu | race | sampler
+
+pub var contest = demonstration()
 
 // Time that has passed, but doesn't yet add up to a tick.
 var spare_ms = 0.0
 
+// A person always drives red, except in the race that the computer shows above the menu.
+pub live screen: Screen = if @contest.seats.red is not none {
+  :menu
+} else if @contest.phase == :over {
+  :sampler
+} else {
+  :race
+}
+
+pub live is_solo = @contest.seats.blue is not none
+
+fn demonstration() -> Contest {
+  Contest(random_pattern(), Seats { red: :tack, blue: :mabel }, first_leg: :summit)
+}
+
+fn random_pattern() -> u32 { u32(Random.below(10_000)) }
+
 // An address such as /?pattern=12 always gives the same mountain.
-fn choose_pattern() -> u32 {
-  asked = router.query("pattern")?.to_int() else -1
-  u32.of(asked) else u32(Random.below(10_000))
+fn pattern_in_address() -> u32? { u32.of(try router.query("pattern")?.to_int()) }
+
+// With no rival, a friend drives blue.
+pub fn start(rival: Driver?) {
+  @contest = Contest(pattern_in_address() else random_pattern(), Seats { blue: rival })
+  @spare_ms = 0.0
 }
 
 pub fn advance(ms: F64) {
@@ -22,6 +45,11 @@ pub fn advance(ms: F64) {
     @spare_ms -= tick_ms
     @contest.tick()
   }
+
+  if @screen == :menu and @contest.phase == :over { @contest = demonstration() }
 }
 
-pub fn press(team: Team) { @contest.press(team) }
+// Someone who's playing alone may use either team's controls.
+pub fn press(team: Team) {
+  @contest.press(if @is_solo { :red } else { team })
+}

@@ -10,12 +10,18 @@ import ./rules/course { Leg }
 // gold ones wait at 26,800, 28,000 and 29,200.
 //
 // With motion reduced the camera holds still, so a test knows where on the screen to look.
-pub fn open_game() -> BrowserTab {
+pub fn open_menu() -> BrowserTab {
   tab = open_blank_tab()
   tab.resize(960, 600)
   tab.set_reduced_motion(true)
   tab.visit("/?pattern=12")
   tab.set_frame_rate(10)
+  tab
+}
+
+pub fn open_game(rival: Str = "a friend") -> BrowserTab {
+  tab = open_menu()
+  tab.click("Race {rival}")
   tab
 }
 

@@ -15,6 +15,11 @@ pub view Stage() {
   <canvas
     role="img"
     aria-label="Two buses on an embroidered mountain road"
+    on.pointerdown={
+      if event.button == 0 {
+        game.press(if event.x < event.width / 2.0 { :red } else { :blue })
+      }
+    }
     on.mount={await run(element)}
   ></canvas>
 }
@@ -38,6 +43,7 @@ fn run(canvas: HTMLCanvasElement) {
 }
 
 fn wanted_shot() -> Shot {
+  if game.screen == :menu { return camera.title }
   match game.contest.phase {
     :over => camera.whole_sampler
     :racing if not prefers_stillness() =>

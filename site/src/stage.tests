@@ -53,3 +53,9 @@ test "the gold goes over to the other bus as soon as its stitch is the longer" {
   expect seen_at(tab, 5000, 80.5) == :dark and seen_at(tab, 50_000, 80.5) == :gold
   expect seen_at(tab, 4000, 9.0) != :gold and seen_at(tab, 52_000, 1.0) == :gold
 }
+
+test "a rival chosen from the menu drives blue, and dives under the first rockfall" {
+  tab = open_game(rival: "Mme Bobbin")
+  wait(5600ms)
+  expect seen_at(tab, 50_000, -4.0) == :blue and seen_at(tab, 45_300, -4.0) != :blue
+}

@@ -14,6 +14,8 @@ pub const whole_sampler = Shot {
   size: Point(cloth_width + 70.0, cloth_height + 70.0),
 }
 
+pub const title = Shot { centre: Point(cloth_width / 2.0, 390.0), size: Point(cloth_width, 780.0) }
+
 const ledge_height = 340.0
 
 // Each driver can see at least this far ahead.

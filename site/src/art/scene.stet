@@ -37,8 +37,8 @@ pub fn Scene.draw(self, pen: Pen, workbox: Workbox, contest: Contest, screen: Po
   pen.scale(scale, scale)
   pen.translate(-corner.x, -corner.y)
   workbox.cloth.draw(pen)
-  for index in 0..contest.index {
-    race.draw(pen, workbox, Leg.all[index], contest.rounds[index], [0.0, 0.0])
+  for index, round in contest.rounds[..contest.index] {
+    if round.is_over() { race.draw(pen, workbox, Leg.all[index], round, [0.0, 0.0]) }
   }
 
   veil.draw(pen, contest.leg(), @shot.veil)

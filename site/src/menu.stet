@@ -1,0 +1,42 @@
+import ./game
+import ./rules/driver { Driver }
+
+pub view Menu() {
+  <section class="menu tray">
+    <Rules/>
+    <div class="rivals" role="group" aria-labelledby="choose">
+      <h2 id="choose">"Choose your rival"</h2>
+      for driver in Driver.all {
+        <button class="patch" aria-label="Race {driver.title}" on.click={game.start(driver)}>
+          {driver.title} <small>{driver.manner}</small>
+        </button>
+      }
+      <button class="patch" aria-label="Race a friend" on.click={game.start(none)}>
+        "A friend" <small>"keys A and L"</small>
+      </button>
+    </div>
+  </section>
+}
+
+pub view Rules() {
+  <dl class="rules">
+    <div>
+      <dt>"One button"</dt>
+      <dd>
+        "Tap or press Space to dive through the cloth, and again to pop up. Rockfalls block the front, and purple knots the back."
+      </dd>
+    </div>
+    <div>
+      <dt>"Most fares wins"</dt>
+      <dd>
+        "Passengers wait on the front. Those in your colour pay 1, and gold ones pay 2 to whoever gets there first."
+      </dd>
+    </div>
+    <div>
+      <dt>"Hold your line"</dt>
+      <dd>
+        "Meet on the same side, and the longer stitch has right of way. The other bus is unpicked and loses its fares."
+      </dd>
+    </div>
+  </dl>
+}
