@@ -1,4 +1,5 @@
 // Right of Stitch: two embroidered buses, one ledge and one button each.
+import ./dashboard { Dashboard }
 import ./game
 import ./menu { Menu }
 import ./rules/bus { Team }
@@ -22,6 +23,6 @@ view Page() {
   <main class="dark on-{game.screen.name}" on.keydown={hear_key(event)}>
     <h1 class="sr-only">"Right of Stitch"</h1>
     <Stage/>
-    if game.screen == :menu { <Menu/> }
+    if game.screen == :menu { <Menu/> } else { <Dashboard/> }
   </main>
 }

@@ -47,3 +47,14 @@ pub fn shade(colour: TestColor) -> Shade {
 pub fn seen_at(tab: BrowserTab, place: Int, height: F64, leg: Leg = :meadow) -> Shade {
   shade(colour_on_cloth(tab, camera.whole_ledge(leg), on_road(leg, place).moved(0.0, -height)))
 }
+
+// A pennant has lettering on it, so this looks at several heights.
+pub fn pennant_at(tab: BrowserTab, place: Int) -> Shade {
+  shades = [64.0, 72.0, 80.0].map(height => seen_at(tab, place, height))
+  if shades.has(:gold) { :gold } else if shades.has(:dark) { :dark } else { :pale }
+}
+
+pub fn buttons(tab: BrowserTab) -> List<Text> { tab.texts(css(".cab button")) }
+
+// A bus's stitch, the fares aboard it and its score.
+pub fn figures(tab: BrowserTab, team: Str) -> List<Text> { tab.texts(css(".{team} dd")) }

@@ -1,5 +1,5 @@
 import test_tabs { wait }
-import ./playing { open_game, seen_at }
+import ./playing { open_game, pennant_at, seen_at }
 
 with test_tabs
 
@@ -27,6 +27,7 @@ test "rockfalls and passengers are drawn where they are, and a passenger goes on
 }
 
 test "the second ledge shows its knots through the linen" {
+  set_time_limit(120s)
   tab = open_game()
   wait(16s)
   expect [18_382, 37_618].map(place => seen_at(tab, place, 19.0, leg: :granny))
@@ -38,10 +39,10 @@ test "the second ledge shows its knots through the linen" {
 test "the bus with right of way flies gold, and the other is warned only on the same side" {
   tab = open_game()
   wait(4200ms)
-  expect seen_at(tab, 9000, 80.5) == :gold and seen_at(tab, 46_500, 80.5) == :dark
+  expect pennant_at(tab, 9000) == :gold and pennant_at(tab, 46_500) == :dark
   tab.press("l")
   wait(100ms)
-  expect seen_at(tab, 9000, 80.5) == :gold and seen_at(tab, 46_500, 80.5) == :pale
+  expect pennant_at(tab, 9000) == :gold and pennant_at(tab, 46_500) == :pale
 }
 
 test "the gold goes over to the other bus as soon as its stitch is the longer" {
@@ -50,7 +51,7 @@ test "the gold goes over to the other bus as soon as its stitch is the longer" {
   tab.press("a")
   tab.press("a")
   wait(1300ms)
-  expect seen_at(tab, 5000, 80.5) == :dark and seen_at(tab, 50_000, 80.5) == :gold
+  expect pennant_at(tab, 5000) == :dark and pennant_at(tab, 50_000) == :gold
   expect seen_at(tab, 4000, 9.0) != :gold and seen_at(tab, 52_000, 1.0) == :gold
 }
 

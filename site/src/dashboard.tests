@@ -1,0 +1,98 @@
+import test_tabs { css, role, wait }
+import ./playing { buttons, figures, open_game }
+
+with test_tabs
+
+test "each friend's key moves their own bus, once however long it's held" {
+  tab = open_game()
+  tab.press("a")
+  wait(2400ms)
+  expect buttons(tab) == ["Red Dive A", "Blue Dive L"]
+  tab.key_down("a")
+  tab.key_repeat("a")
+  expect buttons(tab) == ["Red Pop up A", "Blue Dive L"]
+  tab.press("shift+l")
+  tab.key_up("a")
+  tab.press("ctrl+a")
+  expect buttons(tab) == ["Red Pop up A", "Blue Pop up L"]
+}
+
+test "two fingers can press at once, on the buttons or on the halves of the cloth" {
+  tab = open_game()
+  wait(2400ms)
+  tab.finger_down(css(".red button"), 20.0, 20.0)
+  tab.finger_down(css("canvas"), 800.0, 300.0, finger: 2)
+  tab.finger_up()
+  tab.finger_up(finger: 2)
+  expect buttons(tab) == ["Red Pop up A", "Blue Pop up L"]
+  tab.finger_down(css("canvas"), 100.0, 300.0)
+  tab.cancel_touch()
+  expect buttons(tab) == ["Red Dive A", "Blue Pop up L"]
+}
+
+test "a click, a tap or Enter on a button is one press" {
+  tab = open_game()
+  wait(2400ms)
+  tab.click(css(".blue button"))
+  expect buttons(tab)[1] == "Blue Pop up L"
+  tab.tap(css(".blue button"))
+  expect buttons(tab)[1] == "Blue Dive L"
+  tab.press_in(css(".blue button"), "enter")
+  expect buttons(tab)[1] == "Blue Pop up L"
+}
+
+test "alone, every control drives red, and Space counts once on a focused button" {
+  tab = open_game(rival: "Mr Tack")
+  wait(2400ms)
+  tab.press("l")
+  expect buttons(tab) == ["You Pop up Space", "Mr Tack computer"]
+  tab.press_in(css(".red button"), "space")
+  expect buttons(tab)[0] == "You Dive Space"
+}
+
+test "the words and the gilded figure follow the right of way" {
+  tab = open_game()
+  wait(2400ms)
+  expect tab.texts(role(:status))
+    == ["Red has right of way, as it's going uphill. Blue must give way!"]
+  tab.press("a")
+  expect tab.texts(role(:status)) == ["Blue has right of way. They're on opposite sides."]
+  tab.press("a")
+
+  // Forty ticks at the least speed make a stitch of 960.
+  wait(200ms)
+  expect tab.texts(role(:status)) == ["Blue has right of way. Red must give way!"]
+  expect figures(tab, "red")[0] == "1.0"
+  expect (tab.count(css(".red .gilded")), tab.count(css(".blue .gilded"))) == (0, 1)
+}
+
+// Each bus spills its first fare at a rockfall, and has two more near the middle. Blue reaches one
+// gold passenger before they meet. Red takes 4 in gold and 2 more, spills 3, and picks up its
+// last 3.
+test "when neither gives way, blue is unpicked and only red scores" {
+  set_time_limit(120s)
+  tab = open_game()
+  wait(7s)
+  expect figures(tab, "red")[1..] == ["2", "0"] and figures(tab, "blue")[1..] == ["2", "0"]
+  wait(1s)
+  expect tab.texts(role(:status)) == ["Blue is unpicked, and loses its fares."]
+  expect figures(tab, "blue")[1..] == ["0", "0"]
+  wait(4500ms)
+  expect tab.texts(role(:status)) == ["Red delivers 8 fares, and Blue 0."]
+  wait(2s)
+  expect tab.texts(css("h2")) == ["Granny Knot Bend 2 of 6"]
+  expect figures(tab, "red") == ["0.0", "0", "8"] and figures(tab, "blue") == ["0.0", "0", "0"]
+}
+
+// Blue keeps its 2, misses the gold, takes 2, spills 3 and takes 3.
+test "when blue ducks in time, both buses score" {
+  set_time_limit(120s)
+  tab = open_game()
+  wait(6900ms)
+  tab.press("l")
+  wait(1300ms)
+  expect tab.texts(role(:status)) == ["Safely past. Now bring the fares home."]
+  tab.press("l")
+  wait(5s)
+  expect tab.texts(role(:status)) == ["Red delivers 10 fares, and Blue 4."]
+}
