@@ -57,3 +57,10 @@ canvas {
 
 .patch:hover { --cloth: var(--gold) }
 .patch small { color: inherit; font-style: italic; font-weight: normal }
+
+.corner { position: fixed; top: 0.6rem; right: 0.6rem; z-index: 1; display: flex; gap: 0.4rem }
+.corner .patch { align-content: center; padding: 0.4rem 0.55rem }
+
+dialog.pause { width: 18rem; background: var(--felt); color: var(--gold); text-align: center }
+.pause h2 { margin: 0; font: italic 1.6rem var(--font-heading) }
+.pause .patch { width: 100%; margin: 0.9rem 0 0 }

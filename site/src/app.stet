@@ -1,28 +1,35 @@
 // Right of Stitch: two embroidered buses, one ledge and one button each.
+import icons { Icon }
 import ./dashboard { Dashboard }
 import ./game
 import ./menu { Menu }
-import ./rules/bus { Team }
+import ./pause { PauseDialog }
 import ./stage { Stage }
 
 // A key is known by its letter or by its place, so Caps Lock or another alphabet doesn't jam it.
 fn hear_key(event: KeyEvent) {
   if game.screen != :race or event.ctrl or event.meta or event.alt { return }
   key = if event.key.size == 1 { event.key.lower_ascii() } else { event.code }
-  team = match key {
-    "a" | "KeyA" | " " => Team.red
-    "l" | "KeyL" => Team.blue
+  match key {
+    "a" | "KeyA" | " " => if not event.repeat { game.press(:red) }
+    "l" | "KeyL" => if not event.repeat { game.press(:blue) }
+    "Escape" => if not event.repeat { game.pause() }
     else => return
   }
 
   event.prevent_default()
-  if not event.repeat { game.press(team) }
 }
 
 view Page() {
   <main class="dark on-{game.screen.name}" on.keydown={hear_key(event)}>
     <h1 class="sr-only">"Right of Stitch"</h1>
     <Stage/>
+    <div class="corner">
+      if game.screen == :race {
+        <button class="patch" aria-label="Pause" on.click={game.pause()}><Icon name={icons.pause}/></button>
+      }
+    </div>
     if game.screen == :menu { <Menu/> } else { <Dashboard/> }
+    if game.is_paused { <PauseDialog/> }
   </main>
 }

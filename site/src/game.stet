@@ -9,6 +9,7 @@ const tick_ms = 1000.0 / F64(ticks_a_second)
 pub type Screen = menu | race | sampler
 
 pub var contest = demonstration()
+pub var is_paused = false
 
 // Time that has passed, but doesn't yet add up to a tick.
 var spare_ms = 0.0
@@ -37,9 +38,30 @@ fn pattern_in_address() -> u32? { u32.of(try router.query("pattern")?.to_int()) 
 pub fn start(rival: Driver?) {
   @contest = Contest(pattern_in_address() else random_pattern(), Seats { blue: rival })
   @spare_ms = 0.0
+  @is_paused = false
+}
+
+pub fn rematch() { start(@contest.seats.blue) }
+
+pub fn leave() {
+  @contest = demonstration()
+  @is_paused = false
+}
+
+pub fn pause() { @is_paused = @screen == :race }
+
+pub fn resume() { @is_paused = false }
+
+// Keys don't reach a window that has lost the focus, so the race waits.
+task pause_when_away {
+  loop {
+    await Window.wait_for(["blur", "visibilitychange"])
+    pause()
+  }
 }
 
 pub fn advance(ms: F64) {
+  if @is_paused { return }
   @spare_ms += ms
   while @spare_ms >= tick_ms {
     @spare_ms -= tick_ms
@@ -51,5 +73,6 @@ pub fn advance(ms: F64) {
 
 // Someone who's playing alone may use either team's controls.
 pub fn press(team: Team) {
+  if @is_paused { return }
   @contest.press(if @is_solo { :red } else { team })
 }
