@@ -26,7 +26,9 @@ view Page() {
     <Stage/>
     <div class="corner">
       if game.screen == :race {
-        <button class="patch" aria-label="Pause" on.click={game.pause()}><Icon name={icons.pause}/></button>
+        <button class="patch" aria-label="Pause" on.click={game.pause()}>
+          <Icon name={icons.pause}/>
+        </button>
       }
     </div>
     if game.screen == :menu { <Menu/> } else { <Dashboard/> }

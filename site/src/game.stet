@@ -61,7 +61,6 @@ task pause_when_away {
 }
 
 pub fn advance(ms: F64) {
-  if @is_paused { return }
   @spare_ms += ms
   while @spare_ms >= tick_ms {
     @spare_ms -= tick_ms

@@ -6,6 +6,7 @@ import ./art/point { Point }
 import ./art/scene { Scene }
 import ./art/workbox { Workbox }
 import ./game
+import ./rules/cues
 
 // After a longer hitch than this, the game slows down and doesn't jump ahead.
 const longest_frame_ms = 100.0
@@ -28,13 +29,17 @@ fn run(canvas: HTMLCanvasElement) {
   pen = canvas.get_context("2d") else return
   var workbox = Workbox(detail_needed())
   var scene = Scene(wanted_shot())
+  var last_seen = game.contest
   var last_frame = await Window.next_frame()
   loop {
     now = await Window.next_frame()
-    ms = min(now - last_frame, longest_frame_ms)
+    ms = if game.is_paused { 0.0 } else { min(now - last_frame, longest_frame_ms) }
     last_frame = now
     game.advance(ms)
-    scene.advance(game.contest, ms / 1000.0)
+    happenings = cues.between(last_seen, game.contest)
+    last_seen = game.contest
+
+    scene.advance(game.contest, happenings, ms / 1000.0)
     scene.move_camera(wanted_shot(), if prefers_stillness() { 1.0 } else { ms / camera_lag_ms })
 
     if workbox.detail != detail_needed() { workbox = Workbox(detail_needed()) }

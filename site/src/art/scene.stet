@@ -3,7 +3,9 @@ import browser
 import ../rules/bus { Team }
 import ../rules/contest { Contest }
 import ../rules/course { Leg }
+import ../rules/cues { Cue }
 import ./camera { Shot }
+import ./flurry { Flurry }
 import ./needle { Pen }
 import ./point { Point }
 import ./race
@@ -12,15 +14,17 @@ import ./workbox { Workbox }
 
 const dive_seconds = 0.13
 
-pub type Scene { shot: Shot, depths: List<F64> = [0.0, 0.0] }
+pub type Scene { shot: Shot, depths: List<F64> = [0.0, 0.0], flurry: Flurry }
 
-pub fn Scene.new(shot: Shot) -> Scene { Scene { shot } }
+pub fn Scene.new(shot: Shot) -> Scene { Scene { shot, flurry: Flurry() } }
 
 pub fn Scene.move_camera(edit self, wanted: Shot, fraction: F64) {
   @shot = @shot.toward(wanted, fraction)
 }
 
-pub fn Scene.advance(edit self, contest: Contest, seconds: F64) {
+pub fn Scene.advance(edit self, contest: Contest, cues: [Cue], seconds: F64) {
+  for cue in cues { @flurry.mark(cue, contest) }
+  @flurry.advance(seconds)
   for team in Team.all {
     bus = contest.round().bus(team)
 
@@ -43,4 +47,5 @@ pub fn Scene.draw(self, pen: Pen, workbox: Workbox, contest: Contest, screen: Po
 
   veil.draw(pen, contest.leg(), @shot.veil)
   race.draw(pen, workbox, contest.leg(), contest.round(), @depths)
+  @flurry.draw(pen)
 }

@@ -4,7 +4,7 @@ import ./course { Leg }
 import ./driver { Driver }
 import ./round { Round }
 
-pub const beat_ticks = ticks_a_second * 7 / 10
+const beat_ticks = ticks_a_second * 7 / 10
 const countdown_ticks = 3 * beat_ticks
 const rest_ticks = ticks_a_second * 3 / 2
 
@@ -34,6 +34,11 @@ pub fn Contest.new(seed: u32, seats: Seats, first_leg: Leg = :meadow) -> Contest
 pub fn Contest.round(self) -> read Round { @rounds[@index] }
 
 pub fn Contest.leg(self) -> Leg { Leg.all[@index] }
+
+// The countdown goes 3, 2, 1, and this is 0 at any other time.
+pub fn Contest.count(self) -> Int {
+  if @phase is :countdown(left) { left.ceil_div(beat_ticks) } else { 0 }
+}
 
 // Fares count only once their bus has reached the end of the ledge.
 pub fn delivered(round: Round, team: Team) -> Int {

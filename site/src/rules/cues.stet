@@ -1,0 +1,54 @@
+// What has happened between two moments of a match, for the page to mark with fluff and noise.
+import ./bus { Team, bus_length, fares_spilled }
+import ./contest { Contest }
+import ./ledge { Side, one_stitch }
+import ./round { Round }
+
+pub type Cue =
+  | counted
+  | set_off
+  | plunged(team: Team, to: Side)
+  | ducked_late(team: Team)
+  | boarded(team: Team, fares: Int)
+  | snagged(team: Team, fares_lost: Int)
+  | hooted(team: Team)
+  | unpicked(team: Team, fares_lost: Int)
+  | arrived(team: Team)
+  | finished
+
+const hooting_gap = 13 * one_stitch
+const close_shave = bus_length + 2 * one_stitch
+
+pub fn between(before: Contest, after: Contest) -> List<Cue> {
+  match (before.phase, after.phase) {
+    (_, :countdown(_)) if after.count() != before.count() => [:counted]
+    (:countdown(_), :racing) => [:set_off]
+    (:racing, :racing | :resting(_)) =>
+      Team.all.flat_map(team => of_bus(before.round(), after.round(), team))
+    (:resting(_), :over) => [:finished]
+    else => []
+  }
+}
+
+fn of_bus(before: Round, after: Round, team: Team) -> List<Cue> {
+  (was, now) = (before.bus(team), after.bus(team))
+  if now.is_unpicked and not was.is_unpicked { return [:unpicked(team, was.fares)] }
+
+  var cues = List<Cue>()
+  if now.holes.size > was.holes.size { cues.push(:plunged(team, now.side)) }
+  if now.side != was.side and is_threatened(before, team, close_shave) {
+    cues.push(:ducked_late(team))
+  }
+
+  if now.fares > was.fares { cues.push(:boarded(team, now.fares - was.fares)) }
+  if now.snags.size > was.snags.size { cues.push(:snagged(team, min(was.fares, fares_spilled))) }
+  if hoots(after, team) and not hoots(before, team) { cues.push(:hooted(team)) }
+  if now.has_arrived() and not was.has_arrived() { cues.push(:arrived(team)) }
+  cues
+}
+
+fn is_threatened(round: Round, team: Team, gap: Int) -> Bool {
+  round.must_give_way(team) and round.gap() < gap
+}
+
+fn hoots(round: Round, team: Team) -> Bool { is_threatened(round, team.rival(), hooting_gap) }

@@ -1,0 +1,32 @@
+import ./contest { Seats }
+
+// The cues of the first round, in which blue presses just once, at this gap, and red never does.
+fn first_round(blue_ducks_at: Int?) -> List<Cue> {
+  var contest = Contest(12, Seats {}), cues = List<Cue>()
+  while not contest.round().is_over() {
+    before = copy contest
+    if blue_ducks_at is some(gap)
+        and contest.round().gap() < gap
+        and contest.round().blue.side == :front {
+      contest.press(:blue)
+    }
+
+    contest.tick()
+    cues += between(before, contest)
+  }
+
+  cues
+}
+
+test "a head-on meeting is told in order, and each thing once" {
+  expect first_round(none).filter(cue => cue is not :boarded(_, _)) == [
+    :counted, :counted, :set_off, :snagged(:red, 1), :snagged(:blue, 1), :hooted(:red),
+    :unpicked(:blue, 4), :snagged(:red, 3), :arrived(:red),
+  ]
+}
+
+test "only a late duck is a close shave" {
+  expect first_round(4000).has(:ducked_late(:blue))
+  early = first_round(9000)
+  expect early.has(:plunged(:blue, :back)) and not early.has(:ducked_late(:blue))
+}
