@@ -22,6 +22,13 @@ main {
   outline: none;
 }
 
+@media (orientation: landscape) {
+  main.on-sampler {
+    grid-template: minmax(0, 1fr) / minmax(0, 82dvh) min(26rem, 55vw);
+    justify-content: center;
+  }
+}
+
 canvas {
   width: 100%;
   height: 100%;

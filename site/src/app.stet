@@ -4,6 +4,7 @@ import ./dashboard { Dashboard }
 import ./game
 import ./menu { Menu }
 import ./pause { PauseDialog }
+import ./results { Results }
 import ./stage { Stage }
 
 // A key is known by its letter or by its place, so Caps Lock or another alphabet doesn't jam it.
@@ -31,7 +32,11 @@ view Page() {
         </button>
       }
     </div>
-    if game.screen == :menu { <Menu/> } else { <Dashboard/> }
+    match game.screen {
+      :menu => <Menu/>
+      :race => <Dashboard/>
+      :sampler => <Results/>
+    }
     if game.is_paused { <PauseDialog/> }
   </main>
 }

@@ -1,4 +1,5 @@
 // What the page says about a match.
+import fields { Fields }
 import ./rules/bus { Bus, Team }
 import ./rules/contest { Contest, delivered }
 import ./rules/course { Leg }
@@ -12,7 +13,11 @@ pub table colour_name(team: Team) -> Str {
 
 pub fn driver_name(contest: Contest, team: Team) -> Text {
   if contest.seats.driver(team) is some(driver) { return driver.title }
-  if contest.seats.driver(team.rival()) is none { colour_name(team) } else { "You" }
+  if is_lone_person(contest, team) { "You" } else { colour_name(team) }
+}
+
+fn is_lone_person(contest: Contest, team: Team) -> Bool {
+  contest.seats.driver(team) is none and contest.seats.driver(team.rival()) is not none
 }
 
 pub fn stitch_length(bus: Bus) -> Text { (F64(bus.stitch) / F64(one_stitch)).to_fixed(1) }
@@ -52,4 +57,29 @@ fn state_of_race(round: Round) -> Text {
   }
 
   "{colour_name(holder)} has right of way{reason}. {outlook}"
+}
+
+pub fn verdict(contest: Contest) -> Text {
+  winner = contest.leader() else return "A tie, at {contest.score(:red)} each"
+  who_wins = if is_lone_person(contest, winner) {
+    "You win"
+  } else {
+    "{driver_name(contest, winner)} wins"
+  }
+
+  "{who_wins}, {contest.score(winner)} to {contest.score(winner.rival())}"
+}
+
+pub data ScoreLine { ledge: Text, red: Text, blue: Text }
+ScoreLine is Fields
+
+pub fn scorecard(contest: Contest) -> List<ScoreLine> {
+  Leg.all.map(leg => {
+    round = contest.rounds[Int(leg)]
+    ScoreLine { ledge: leg.title, red: takings(round, :red), blue: takings(round, :blue) }
+  })
+}
+
+fn takings(round: Round, team: Team) -> Text {
+  if round.bus(team).is_unpicked { "unpicked" } else { "{delivered(round, team)}" }
 }

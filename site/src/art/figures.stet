@@ -27,6 +27,22 @@ pub fn bus(pen: Pen, colour: Floss) {
   head(pen, Point(16.0, -31.0), floss.ink)
 }
 
+// An unpicked bus leaves its needle holes behind, and a few ends of thread.
+pub fn remains(pen: Pen, colour: Floss) {
+  outline =
+    shape([(-36, -8), (-35, -40), (-30, -44), (19, -44), (26, -25), (34, -22), (36, -8), (-36, -8)])
+  for line in [outline, oval(Point(-21.0, -6.0), 7.0, 7.0), oval(Point(19.0, -6.0), 7.0, 7.0)] {
+    for (hole, _) in needle.divided(line, 5.0, 1.0) {
+      needle.dot(pen, hole, 1.1, floss.bark.css(0.7))
+    }
+  }
+
+  for i, strand in needle.divided(outline, 17.0, 1.0) {
+    bend = strand.0.along(F64(i) * 2.4, 7.0)
+    needle.sew(pen, [(strand.0, bend), (bend, bend.along(F64(i) * 2.4 + 1.1, 6.0))], colour, 2.2)
+  }
+}
+
 fn box(left: Int, top: Int, right: Int, bottom: Int) -> List<Point> {
   shape([(left, top), (right, top), (right, bottom), (left, bottom)])
 }

@@ -12,7 +12,7 @@ pub fn write(pen: Pen, text: Str, centre: Point, colour: Floss, size: F64) {
   arm = size * 0.33
   for lean in [arm, -arm] {
     strands = spots.map(spot => (spot.moved(-arm, lean), spot.moved(arm, -lean)))
-    needle.sew(pen, strands, colour, max(size * 0.36, 1.7))
+    needle.sew(pen, strands, colour, size * 0.25 + 1.3)
   }
 }
 

@@ -5,7 +5,7 @@ import random { Rng }
 import ../rules/course { Leg }
 import ../rules/ledge { ledge_length }
 import ./floss { Floss }
-import ./layout { cloth_width, hairpin_radius, on_road }
+import ./layout { cloth_width, hairpin, on_road }
 import ./motifs
 import ./needle { Pen, Strand }
 import ./point { Point }
@@ -92,23 +92,9 @@ fn cliff(pen: Pen, leg: Leg, edit rng: Rng) {
   }
 }
 
-// The middle of the road, from the foot of the mountain to the top.
-fn road_line() -> List<Point> {
-  var line: List<Point> = [on_road(:meadow, -3600)]
-  for leg in Leg.all[..Leg.all.size - 1] {
-    bend = on_road(leg, leg.uphill().place_after(ledge_length)).moved(0.0, -hairpin_radius)
-    turn = if leg.uphill() == :red { -pi } else { pi }
-    for step in 0..=20 {
-      line.push(bend.along(pi / 2.0 + turn * F64(step) / 20.0, hairpin_radius))
-    }
-  }
-
-  line + [on_road(:summit, -3600)]
-}
-
 // The road is a pale ribbon, so that the buses' threads stand out on it.
 fn road(pen: Pen) {
-  line = road_line()
+  line = [on_road(:meadow, -3600)] + Leg.all.flat_map(hairpin)
   strands = List.filled_by(line.size - 1, i => (line[i], line[i + 1]))
   needle.stroke(pen, strands, floss.bark.css(0.3), 21.0, drop: 2.0)
   needle.stroke(pen, strands, floss.linen.lighter(5).css(), 19.0)

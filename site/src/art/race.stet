@@ -16,22 +16,18 @@ import ./thread
 import ./workbox { Workbox }
 
 // A bus's depth runs from 0 on the front to 1 on the back, and there's one for each team.
+pub const surfaced: List<F64> = [0.0, 0.0]
+
 pub fn draw(pen: Pen, workbox: Workbox, leg: Leg, round: Round, depths: [F64]) {
-  teams = Team.all.filter(team => not round.bus(team).is_unpicked)
   obstacles(pen, workbox.knot, leg, round, :knot)
-  for team in teams {
-    bus_beneath(pen, workbox, leg, round.bus(team), depths[Int(team)])
-  }
+  for i, team in Team.all { bus_beneath(pen, workbox, leg, round.bus(team), depths[i]) }
 
   pennants.gild_longer_stitch(pen, leg, round)
   for team in Team.all { thread.draw(pen, leg, round.bus(team)) }
 
   obstacles(pen, workbox.rockfall, leg, round, :rockfall)
   passengers(pen, workbox, leg, round)
-  for team in teams {
-    bus_on_top(pen, workbox, leg, round.bus(team), depths[Int(team)])
-  }
-
+  for i, team in Team.all { bus_on_top(pen, workbox, leg, round.bus(team), depths[i]) }
   pennants.draw(pen, leg, round)
 }
 
@@ -66,6 +62,7 @@ fn hop(passenger: Passenger, round: Round) -> F64 {
 
 fn bus_beneath(pen: Pen, workbox: Workbox, leg: Leg, bus: Bus, depth: F64) {
   facing_ahead(pen, leg, bus, () => {
+    if bus.is_unpicked { workbox.remains[Int(bus.team)].draw(pen) }
     pen.global_alpha = depth
     workbox.bulges[Int(bus.team)].draw(pen)
   })
@@ -73,7 +70,7 @@ fn bus_beneath(pen: Pen, workbox: Workbox, leg: Leg, bus: Bus, depth: F64) {
 
 // A diving bus tips onto its nose and sinks through the road, which hides what's below it.
 fn bus_on_top(pen: Pen, workbox: Workbox, leg: Leg, bus: Bus, depth: F64) {
-  if depth == 1.0 { return }
+  if depth == 1.0 or bus.is_unpicked { return }
   facing_ahead(pen, leg, bus, () => {
     pen.begin_path()
     pen.rect(-70, -100, 140, 105)

@@ -9,12 +9,12 @@ import ./flurry { Flurry }
 import ./needle { Pen }
 import ./point { Point }
 import ./race
-import ./veil
+import ./sampler
 import ./workbox { Workbox }
 
 const dive_seconds = 0.13
 
-pub type Scene { shot: Shot, depths: List<F64> = [0.0, 0.0], flurry: Flurry }
+pub type Scene { shot: Shot, depths: List<F64> = race.surfaced, flurry: Flurry }
 
 pub fn Scene.new(shot: Shot) -> Scene { Scene { shot, flurry: Flurry() } }
 
@@ -40,12 +40,9 @@ pub fn Scene.draw(self, pen: Pen, workbox: Workbox, contest: Contest, screen: Po
   pen.clear_rect(0, 0, screen.x, screen.y)
   pen.scale(scale, scale)
   pen.translate(-corner.x, -corner.y)
-  workbox.cloth.draw(pen)
-  for index, round in contest.rounds[..contest.index] {
-    if round.is_over() { race.draw(pen, workbox, Leg.all[index], round, [0.0, 0.0]) }
-  }
 
-  veil.draw(pen, contest.leg(), @shot.veil)
-  race.draw(pen, workbox, contest.leg(), contest.round(), @depths)
+  // Careful smoothing is slow, but without it the weave shimmers when it's seen from far off.
+  pen.image_smoothing_quality = if scale < workbox.detail / 2.0 { :medium } else { :low }
+  sampler.draw(pen, workbox, contest, @depths, @shot.veil)
   @flurry.draw(pen)
 }

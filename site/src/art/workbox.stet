@@ -14,6 +14,7 @@ pub data Workbox {
   cloth: Patch,
   buses: List<Patch>,
   bulges: List<Patch>,
+  remains: List<Patch>,
   regulars: List<Patch>,
   gold_passenger: Patch,
   rockfall: Patch,
@@ -26,6 +27,7 @@ pub fn Workbox.new(detail: F64) -> Workbox {
     cloth: cloth.embroidered(detail),
     buses: for_each_team(detail, figures.bus),
     bulges: for_each_team(detail, bulge.bus),
+    remains: for_each_team(detail, figures.remains),
     regulars: for_each_team(detail, figures.passenger),
     gold_passenger: figure(detail, pen => figures.passenger(pen, floss.gold)),
     rockfall: figure(detail, figures.rockfall),

@@ -6,7 +6,7 @@ import ./round { Round }
 
 const beat_ticks = ticks_a_second * 7 / 10
 const countdown_ticks = 3 * beat_ticks
-const rest_ticks = ticks_a_second * 3 / 2
+pub const rest_ticks = ticks_a_second * 3 / 2
 
 pub type Phase = countdown(ticks_left: Int) | racing | resting(ticks_left: Int) | over
 

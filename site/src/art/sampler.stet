@@ -1,0 +1,67 @@
+// The record that a match leaves on the cloth.
+import ../rules/bus { Team }
+import ../rules/contest { Contest, delivered, rest_ticks }
+import ../rules/course { Leg }
+import ../rules/ledge { ledge_length }
+import ../rules/round { Round }
+import ./floss
+import ./layout { cloth_width, hairpin, on_road }
+import ./lettering
+import ./needle { Pen }
+import ./patch { placed }
+import ./pennants
+import ./point { Point }
+import ./race
+import ./thread
+import ./veil
+import ./workbox { Workbox }
+
+// `depths` are those of the buses in the latest round, around which a veil may hide the rest.
+pub fn draw(pen: Pen, workbox: Workbox, contest: Contest, depths: [F64], veiled: F64) {
+  workbox.cloth.draw(pen)
+  for index, round in contest.rounds[..contest.index] {
+    if not round.is_over() { continue }
+    outcome(pen, Leg.all[index], round, 1.0)
+    race.draw(pen, workbox, Leg.all[index], round, race.surfaced)
+  }
+
+  veil.draw(pen, contest.leg(), veiled)
+  if contest.round().is_over() {
+    sewn = if contest.phase is :resting(left) { 1.0 - F64(left) / F64(rest_ticks) } else { 1.0 }
+    outcome(pen, contest.leg(), contest.round(), sewn)
+  }
+
+  race.draw(pen, workbox, contest.leg(), contest.round(), depths)
+  if contest.phase == :over { dedication(pen, contest) }
+}
+
+// Each bus's fares are sewn at the end that it made for, and the hairpin in the better one's
+// thread.
+fn outcome(pen: Pen, leg: Leg, round: Round, sewn: F64) {
+  for team in Team.all {
+    terminus = on_road(leg, team.place_after(ledge_length)).moved(0.0, -80.0)
+    lettering.write(pen, "{delivered(round, team)}", terminus, floss.of_team(team), 5.2)
+  }
+
+  winner = Team.all.first_where(team => delivered(round, team) > delivered(round, team.rival()))
+  colour = winner.map(floss.of_team) else floss.gold
+  bend = hairpin(leg)
+  for i in 1..bend.size {
+    if F64(i) < sewn * F64(bend.size) { thread.cord(pen, bend[i - 1], bend[i], colour) }
+  }
+}
+
+fn dedication(pen: Pen, contest: Contest) {
+  centre = Point(cloth_width / 2.0, 1790.0)
+  lettering.write(pen, "*", centre, floss.rose, 7.0)
+  for team in Team.all {
+    name = contest.seats.driver(team)?.title else "{team.name} bus"
+    outward = if team == :red { -1.0 } else { 1.0 }
+    score_at = centre.moved(outward * 110.0, 0.0)
+    lettering.write(pen, name, centre.moved(outward * 410.0, 0.0), floss.of_team(team), 6.5)
+    lettering.write(pen, "{contest.score(team)}", score_at, floss.of_team(team), 9.0)
+    if contest.leader() == team {
+      placed(pen, score_at.moved(0.0, -40.0), () => pennants.crown(pen))
+    }
+  }
+}
