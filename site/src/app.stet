@@ -5,6 +5,7 @@ import ./game
 import ./menu { Menu }
 import ./pause { PauseDialog }
 import ./results { Results }
+import ./sound { MuteButton }
 import ./stage { Stage }
 
 // A key is known by its letter or by its place, so Caps Lock or another alphabet doesn't jam it.
@@ -22,10 +23,11 @@ fn hear_key(event: KeyEvent) {
 }
 
 view Page() {
-  <main class="dark on-{game.screen.name}" on.keydown={hear_key(event)}>
+  <main class="dark on-{game.screen.name}" on.keydown={hear_key(event)} on.click={sound.wake()}>
     <h1 class="sr-only">"Right of Stitch"</h1>
     <Stage/>
     <div class="corner">
+      <MuteButton/>
       if game.screen == :race {
         <button class="patch" aria-label="Pause" on.click={game.pause()}>
           <Icon name={icons.pause}/>

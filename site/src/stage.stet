@@ -7,6 +7,7 @@ import ./art/scene { Scene }
 import ./art/workbox { Workbox }
 import ./game
 import ./rules/cues
+import ./sound
 
 // After a longer hitch than this, the game slows down and doesn't jump ahead.
 const longest_frame_ms = 100.0
@@ -38,6 +39,10 @@ fn run(canvas: HTMLCanvasElement) {
     game.advance(ms)
     happenings = cues.between(last_seen, game.contest)
     last_seen = game.contest
+
+    if game.screen != :menu {
+      for cue in happenings { sound.play(cue) }
+    }
 
     scene.advance(game.contest, happenings, ms / 1000.0)
     scene.move_camera(wanted_shot(), if prefers_stillness() { 1.0 } else { ms / camera_lag_ms })
