@@ -24,7 +24,7 @@ p { margin: 0; font-size: 0.9rem }
 .results :global(th) { color: var(--gold); font-style: italic }
 
 .choices { display: flex; flex-wrap: wrap; gap: 0.5rem }
-.choices .patch { flex: 1 1 8rem }
+.choices :global(.patch) { flex: 1 1 8rem }
 
 @media (orientation: landscape) {
   .results { max-height: none; box-shadow: none }

@@ -2,6 +2,7 @@
 import extra/data_table
 import ./commentary { ScoreLine }
 import ./game
+import ./keepsake { SaveButton }
 
 pub view Results() {
   <section class="results tray">
@@ -11,6 +12,7 @@ pub view Results() {
     <div class="choices">
       <button class="patch" on.click={game.rematch()}>"Race again"</button>
       <button class="patch" on.click={game.leave()}>"Change rival"</button>
+      <SaveButton/>
     </div>
     <p>
       "This was "

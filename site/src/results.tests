@@ -31,6 +31,13 @@ test "a whole match ends in a sampler and a scorecard, and then another can begi
     Leg.all[..5].map(leg => shade(colour_on_cloth(tab, camera.whole_sampler, hairpin(leg)[10])))
   expect bends == [:red, :blue, :red, :blue, :red]
 
+  // A PNG gives its width and height from its sixteenth byte.
+  tab.click("Save the sampler")
+  expect becomes_true(5s, () => tab.downloads().size == 1)
+  saved = tab.downloads()[0]
+  expect saved.name == "right-of-stitch-12.png"
+  expect saved.body.be32(16) == 2160 and saved.body.be32(20) == 2940
+
   tab.click("Race again")
   expect tab.texts(css("h2")) == ["Goat Meadow 1 of 6"] and figures(tab, "red") == ["0.0", "0", "0"]
 }

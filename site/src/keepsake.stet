@@ -1,0 +1,31 @@
+// Offers the finished sampler as a picture to keep.
+import browser
+import ./art/layout { cloth_height, cloth_width }
+import ./art/patch { Patch }
+import ./art/point { Point }
+import ./art/race
+import ./art/sampler
+import ./art/workbox { Workbox }
+import ./game
+
+// The picture is sewn afresh, so it's as sharp from a phone as from a large screen.
+const detail = 1.5
+
+pub view SaveButton() {
+  var has_failed = false
+
+  <button class="patch" on.click={@has_failed = not await download()}>
+    "Save the sampler"
+    if @has_failed { <small role="alert">"The browser couldn't make the picture."</small> }
+  </button>
+}
+
+fn download() -> Bool {
+  name = "right-of-stitch-{game.contest.seed}.png"
+  picture = Patch(Point(0.0, 0.0), Point(cloth_width, cloth_height), detail, pen => {
+    sampler.draw(pen, Workbox(detail), game.contest, race.surfaced, 0.0)
+  })
+  png = (await picture.canvas.blob("image/png")) else return false
+  Files.download(File([png], name, type: "image/png"))
+  true
+}
