@@ -7,8 +7,8 @@ import ./round { Round }
 // A driver cuts each danger by a margin from `closest` to `widest`, where less than 0 is a blunder.
 // The rival sews a stitch of `reaction` before the driver notices that it has changed sides.
 pub table Driver | title: Str   | manner: Str | closest: Int | widest: Int | reaction: Int {
-  mabel          | "Aunt Mabel" | "gentle"    | -180         | 1400        | 3000
-  tack           | "Mr Tack"    | "steady"    | -20          | 1000        | 1800
+  mabel          | "Aunt Mabel" | "gentle"    | -250         | 2200        | 3000
+  tack           | "Mr Tack"    | "steady"    | -20          | 1300        | 1800
   bobbin         | "Mme Bobbin" | "ruthless"  | 0            | 450         | 1000
 }
 
