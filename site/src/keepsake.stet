@@ -16,7 +16,9 @@ pub view SaveButton() {
 
   <button class="patch" on.click={@has_failed = not await download()}>
     "Save the sampler"
-    if @has_failed { <small role="alert">"The browser couldn't make the picture."</small> }
+    if @has_failed {
+      <small role="alert">"The browser couldn't make the picture."</small>
+    }
   </button>
 }
 
@@ -25,6 +27,7 @@ fn download() -> Bool {
   picture = Patch(Point(0.0, 0.0), Point(cloth_width, cloth_height), detail, pen => {
     sampler.draw(pen, Workbox(detail), game.contest, race.surfaced, 0.0)
   })
+
   png = (await picture.canvas.blob("image/png")) else return false
   Files.download(File([png], name, type: "image/png"))
   true

@@ -1,5 +1,5 @@
 // What the game promises its drivers about any tick of any round. These are proved, and never run.
-import ./bus { Team, bus_length }
+import ./bus { Team, bus_length, ticks_a_second }
 import ./round { Round }
 
 fn after_a_tick(round: Round) -> Round {
@@ -26,7 +26,13 @@ pub proof fn the_longer_stitch_wins_a_meeting(round: Round, winner: Team) {
   require round.bus(winner).stitch > round.bus(winner.rival()).stitch
     or (round.red.stitch == round.blue.stitch and winner == round.uphill)
   claim not gets_unpicked(round, winner)
-  claim gets_unpicked(round, winner.rival()) and after_a_tick(round).bus(winner.rival()).fares == 0
+  claim if round.notice == 0 {
+    gets_unpicked(round, winner.rival()) and after_a_tick(round).bus(winner.rival()).fares == 0
+  } else {
+    after_a_tick(round).red == round.red
+      and after_a_tick(round).blue == round.blue
+      and after_a_tick(round).notice < round.notice
+  }
 }
 
 pub proof fn nobody_is_unpicked_unwarned_or_untouched(round: Round, team: Team) {
@@ -47,6 +53,17 @@ pub proof fn right_of_way_never_slips_away(round: Round, holder: Team) {
   require round.ledge.is_clear(round.bus(holder).place(), round.bus(holder).side)
   require after_a_tick(round).bus(holder).is_racing()
   claim after_a_tick(round).right_of_way() == holder
+}
+
+// If right of way changes hands with no press, over half a second passes before anyone is unpicked.
+pub proof fn a_change_of_hands_gives_notice(round: Round, team: Team) {
+  claim if after_a_tick(round).right_of_way() != round.right_of_way() {
+    2 * after_a_tick(round).notice > ticks_a_second
+  } else {
+    after_a_tick(round).notice >= round.notice - 1
+  }
+
+  claim if round.notice > 0 { not gets_unpicked(round, team) }
 }
 
 pub proof fn nobody_boards_on_the_back(round: Round, team: Team) {

@@ -1,7 +1,9 @@
 // One round: two buses on one ledge, and what happens when they meet.
-import ./bus { Bus, Team, bus_length }
+import ./bus { Bus, Team, bus_length, ticks_a_second }
 import ./ledge { Ledge }
 import ./passenger { Passenger }
+
+const notice_ticks = ticks_a_second * 6 / 10
 
 pub type Round {
   pub readonly ledge: Ledge,
@@ -10,6 +12,9 @@ pub type Round {
   pub readonly waiting: List<Passenger>,
   pub readonly red: Bus,
   pub readonly blue: Bus,
+  // A snag can hand over right of way at the last instant. Nobody is unpicked for this many more
+  // ticks, so that the drivers have time to see it.
+  pub readonly notice: Size = 0,
 }
   claim @red.team == :red and @blue.team == :blue
   claim not (@red.is_unpicked and @blue.is_unpicked)
@@ -50,20 +55,32 @@ pub fn Round.press(edit self, team: Team) {
   claim identical(@bus(team.rival()), (old self).bus(team.rival()))
   claim @bus(team).fares == (old self).bus(team).fares
   claim @bus(team).is_unpicked == (old self).bus(team).is_unpicked
+  claim @notice == old @notice
+
+  // A press can give right of way away, and can never take it.
+  claim if old @right_of_way() != team { @right_of_way() != team }
 
   if team == :red { @red.plunge() } else { @blue.plunge() }
 }
 
 // A meeting is settled before anything moves, so it goes by the right of way as it last stood.
 pub fn Round.tick(edit self) {
-  if @gap() < bus_length {
-    if @must_give_way(:red) { @red.unpick() } else if @must_give_way(:blue) { @blue.unpick() }
+  holder = @right_of_way()
+  is_meeting = @gap() < bus_length and @must_give_way(holder.rival())
+  if @notice > 0 {
+    @notice -= 1
+
+    // The buses stand nose to nose until one gives way, or the notice runs out.
+    if is_meeting { return }
+  } else if is_meeting {
+    if holder == :red { @blue.unpick() } else { @red.unpick() }
   }
 
   @red.drive(@ledge)
   @blue.drive(@ledge)
   pick_up(edit @red, edit @waiting)
   pick_up(edit @blue, edit @waiting)
+  if @right_of_way() != holder { @notice = notice_ticks }
 }
 
 fn pick_up(edit bus: Bus, edit waiting: List<Passenger>) {

@@ -64,3 +64,31 @@ test "a bus on the back picks nobody up" {
   run_out(edit round)
   expect round.red.fares == 0 and round.waiting.size == 1
 }
+
+// Blue dawdles, so both snag on the same knot. Red has the tie, but blue snagged a moment sooner,
+// and takes right of way as soon as it moves off.
+fn snagged_in_front_of_blue() -> Round {
+  var ledge = Ledge()
+  _ = ledge.add_pair(24_000, :knot)
+  var round = Round(ledge, :red, [])
+  while round.red.snags.is_empty() {
+    if round.blue.snags.is_empty() { round.press(:blue) }
+    if round.red.side == :front and round.red.travelled >= 26_200 { round.press(:red) }
+    if round.blue.stall > 0 and round.blue.side == :front { round.press(:blue) }
+    round.tick()
+  }
+
+  round
+}
+
+test "a driver who loses right of way at the last instant has time to give way" {
+  gives_way = each(true, false)
+  var round = snagged_in_front_of_blue()
+  while not round.must_give_way(:red) and not round.is_over() { round.tick() }
+  expect round.gap() < bus_length + 1000
+  for _ in 0..100 { round.tick() }
+  expect round.red.is_racing() and round.gap() > bus_length - 100
+  if gives_way { round.press(:red) }
+  run_out(edit round)
+  expect round.red.is_unpicked == not gives_way and round.blue.has_arrived()
+}
