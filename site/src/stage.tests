@@ -60,3 +60,9 @@ test "a rival chosen from the menu drives blue, and dives under the first rockfa
   wait(5600ms)
   expect seen_at(tab, 50_000, -4.0) == :blue and seen_at(tab, 45_300, -4.0) != :blue
 }
+
+test "a snag leaves a gap in the thread" {
+  tab = open_game()
+  wait(6s)
+  expect seen_at(tab, 8500, 4.0) == :red and seen_at(tab, 10_060, 4.0) == :pale
+}

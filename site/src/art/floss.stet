@@ -18,6 +18,7 @@ pub fn Floss.css(self, opacity: F64 = 1.0) -> Text {
 }
 
 pub const linen = Floss(41, 48, 89)
+pub const road = linen.lighter(5)
 pub const snow = Floss(45, 40, 96)
 pub const ink = Floss(255, 16, 20)
 pub const bark = Floss(25, 34, 32)

@@ -97,7 +97,7 @@ fn road(pen: Pen) {
   line = [on_road(:meadow, -3600)] + Leg.all.flat_map(hairpin)
   strands = List.filled_by(line.size - 1, i => (line[i], line[i + 1]))
   needle.stroke(pen, strands, floss.bark.css(0.3), 21.0, drop: 2.0)
-  needle.stroke(pen, strands, floss.linen.lighter(5).css(), 19.0)
+  needle.stroke(pen, strands, floss.road.css(), 19.0)
   for offset in [-9.5, 9.5] {
     verge = List.filled_by(line.size, i => {
       (from, to) = strands[min(i, strands.size - 1)]

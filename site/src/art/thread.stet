@@ -28,6 +28,17 @@ pub fn draw(pen: Pen, leg: Leg, bus: Bus) {
       needle.stroke(pen, needle.divided(ends[i - 1..i + 1], 8.0, 0.3), colour.css(0.45), 2.6)
     }
   }
+
+  for distance in bus.breaks { fray(pen, point_after(leg, bus.team, distance), colour) }
+}
+
+// A snag leaves a gap, so that the unbroken stitch looks as long as the rules say it is.
+fn fray(pen: Pen, at: Point, colour: Floss) {
+  needle.stroke(pen, [(at.moved(-6.0, 0.0), at.moved(6.0, 0.0))], floss.road.css(), 7.0)
+  for side in [-1.0, 1.0] {
+    ends = [-5.0, 0.0, 5.0].map(splay => (at.moved(side * 11.0, 0.0), at.moved(side * 5.0, splay)))
+    needle.stroke(pen, ends, colour.css(), 1.5)
+  }
 }
 
 pub fn cord(pen: Pen, from: Point, to: Point, colour: Floss) {

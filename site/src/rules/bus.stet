@@ -39,7 +39,9 @@ pub type Bus {
   pub readonly is_unpicked: Bool = false,
   // How far it had travelled each time that it went through the cloth.
   pub readonly holes: List<Int> = [],
+  // What it has snagged on, and how far it had travelled each time.
   pub readonly snags: List<Obstacle> = [],
+  pub readonly breaks: List<Int> = [],
 }
   claim 0 <= @stitch <= @travelled <= ledge_length
   claim @fares >= 0 and 0 <= @stall <= stall_ticks
@@ -99,6 +101,7 @@ fn Bus.obstacle_hit(self, ledge: Ledge) -> Obstacle? {
 
 fn Bus.snag_on(edit self, obstacle: Obstacle) {
   @snags.push(obstacle)
+  @breaks.push(@travelled)
   @stall = stall_ticks
   @stitch = 0
   @fares = max(@fares - fares_spilled, 0)
