@@ -23,7 +23,7 @@ fn hear_key(event: KeyEvent) {
 }
 
 view Page() {
-  <main class="dark on-{game.screen.name}" on.keydown={hear_key(event)} on.click={sound.wake()}>
+  <main class="dark on-{game.screen.name}" on.keydown={hear_key(event)}>
     <h1 class="sr-only">"Right of Stitch"</h1>
     <Stage/>
     <div class="corner">

@@ -1,5 +1,11 @@
 import ./game
 import ./rules/driver { Driver }
+import ./sound
+
+fn start_against(rival: Driver?) {
+  sound.wake()
+  game.start(rival)
+}
 
 pub view Menu() {
   <section class="menu tray">
@@ -7,18 +13,18 @@ pub view Menu() {
     <div class="rivals" role="group" aria-labelledby="choose">
       <h2 id="choose">"Choose your rival"</h2>
       for driver in Driver.all {
-        <button class="patch" aria-label="Race {driver.title}" on.click={game.start(driver)}>
+        <button class="patch" aria-label="Race {driver.title}" on.click={start_against(driver)}>
           {driver.title} <small>{driver.manner}</small>
         </button>
       }
-      <button class="patch" aria-label="Race a friend" on.click={game.start(none)}>
+      <button class="patch" aria-label="Race a friend" on.click={start_against(none)}>
         "A friend" <small>"keys A and L"</small>
       </button>
     </div>
   </section>
 }
 
-pub view Rules() {
+view Rules() {
   <dl class="rules">
     <div>
       <dt>"One button"</dt>

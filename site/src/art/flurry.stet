@@ -2,6 +2,7 @@
 import browser
 import math { tau }
 import random { Rng }
+import ../commentary { driver_name }
 import ../rules/bus { Team }
 import ../rules/contest { Contest }
 import ../rules/cues { Cue }
@@ -22,15 +23,12 @@ pub fn Flurry.new() -> Flurry { Flurry { wisps: [], rng: random.new(1) } }
 pub fn Flurry.mark(edit self, cue: Cue, contest: Contest) {
   overhead = on_road(contest.leg(), middle).moved(0.0, -84.0)
   match cue {
-    :counted => @say("{contest.count()}", overhead, floss.ink, size: 84, lifetime: 0.7)
+    :counted => {
+      @say("{contest.count()}", overhead, floss.ink, size: 84, lifetime: 0.7)
+      if contest.count() == 2 { @introduce_drivers(contest) }
+    }
     :set_off => @say("Go!", overhead, floss.pine, size: 84, lifetime: 0.7)
-    :plunged(team, _) => @wisps.push(Wisp {
-      look: :ripple,
-      colour: floss.bark,
-      at: above(contest, team, 10.0),
-      velocity: Point(0.0, 0.0),
-      lifetime: 0.4,
-    })
+    :plunged(team, _) => @ripple(above(contest, team, 10.0))
     :ducked_late(team) => @say("Phew!", above(contest, team, -62.0), floss.of_team(team))
     :boarded(team, fares) =>
       @say("+{fares}", above(contest, team, 92.0), floss.of_team(team), size: 22, lifetime: 0.6)
@@ -38,21 +36,27 @@ pub fn Flurry.mark(edit self, cue: Cue, contest: Contest) {
       @shower(above(contest, team, 20.0), floss.of_team(team), 16, 240.0)
       @say(loss("Snagged!", lost), above(contest, team, -62.0), floss.of_team(team))
     }
-    :unpicked(team, lost) => {
-      @shower(above(contest, team, 24.0), floss.of_team(team), 110, 620.0)
-      @shower(above(contest, team, 24.0), floss.snow, 40, 480.0)
-      @shower(above(contest, team, 24.0), floss.gold, 4 * lost, 520.0)
-      @say(
-        loss("Unpicked!", lost),
-        above(contest, team, -92.0),
-        floss.of_team(team),
-        size: 46,
-        lifetime: 2.0,
-      )
-    }
+    :unpicked(team, lost) => @unravel(above(contest, team, 24.0), floss.of_team(team), lost)
     :arrived(team) => @shower(above(contest, team, 40.0), floss.gold, 18, 260.0)
     :hooted(_) | :finished => return
   }
+}
+
+fn Flurry.introduce_drivers(edit self, contest: Contest) {
+  for team in Team.all {
+    @say(driver_name(contest, team), above(contest, team, -72.0), floss.of_team(team), size: 34, lifetime: 1.8)
+  }
+}
+
+fn Flurry.ripple(edit self, at: Point) {
+  @wisps.push(Wisp { look: :ripple, colour: floss.bark, at, velocity: Point(0.0, 0.0), lifetime: 0.4 })
+}
+
+fn Flurry.unravel(edit self, at: Point, colour: Floss, fares_lost: Int) {
+  @shower(at, colour, 110, 620.0)
+  @shower(at, floss.snow, 40, 480.0)
+  @shower(at, floss.gold, 4 * fares_lost, 520.0)
+  @say(loss("Unpicked!", fares_lost), at.moved(0.0, 116.0), colour, size: 46, lifetime: 2.0)
 }
 
 fn above(contest: Contest, team: Team, height: F64) -> Point {
