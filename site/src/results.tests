@@ -31,11 +31,14 @@ test "a whole match ends in a sampler and a scorecard, and then another can begi
     Leg.all[..5].map(leg => shade(colour_on_cloth(tab, camera.whole_sampler, hairpin(leg)[10])))
   expect bends == [:red, :blue, :red, :blue, :red]
 
-  // A PNG gives its width and height from its sixteenth byte.
+  // The browser encodes the picture in real time, so only the test's own limit can bound this wait.
   tab.click("Save the sampler")
-  expect becomes_true(5s, () => tab.downloads().size == 1)
+  while tab.downloads().is_empty() { wait(100ms) }
+  expect tab.downloads().map(file => file.name) == ["right-of-stitch-12.png"]
+
+  // A PNG gives its width and height from its sixteenth byte, and a blank one would be tiny.
   saved = tab.downloads()[0]
-  expect saved.name == "right-of-stitch-12.png"
+  expect saved.body.size > 1_000_000
   expect saved.body.be32(16) == 2160 and saved.body.be32(20) == 2940
 
   tab.click("Race again")

@@ -6,12 +6,16 @@ import ./art/point { Point }
 import ./art/scene { Scene }
 import ./art/workbox { Workbox }
 import ./game
+import ./rules/contest { Contest }
 import ./rules/cues
 import ./sound
 
 // After a longer hitch than this, the game slows down and doesn't jump ahead.
 const longest_frame_ms = 100.0
 const camera_lag_ms = 320.0
+
+// Everything that the picture on the canvas depends on.
+data Frame { scene: Scene, contest: Contest, size: Point }
 
 pub view Stage() {
   <canvas
@@ -29,27 +33,34 @@ pub view Stage() {
 fn run(canvas: HTMLCanvasElement) {
   pen = canvas.get_context("2d") else return
   var workbox = Workbox(detail_needed())
-  var scene = Scene(wanted_shot())
-  var last_seen = game.contest
-  var last_frame = await Window.next_frame()
+  var shown = Frame { scene: Scene(wanted_shot()), contest: game.contest, size: Point(0.0, 0.0) }
+  var last_time = await Window.next_frame()
   loop {
     now = await Window.next_frame()
-    ms = if game.is_paused { 0.0 } else { min(now - last_frame, longest_frame_ms) }
-    last_frame = now
+    ms = if game.is_paused { 0.0 } else { min(now - last_time, longest_frame_ms) }
+    last_time = now
     game.advance(ms)
-    happenings = cues.between(last_seen, game.contest)
-    last_seen = game.contest
+    frame = Frame { scene: next_scene(shown, ms), contest: game.contest, size: fit_pixels(canvas) }
 
-    if game.screen != :menu {
-      for cue in happenings { sound.play(cue) }
-    }
-
-    scene.advance(game.contest, happenings, ms / 1000.0)
-    scene.move_camera(wanted_shot(), if prefers_stillness() { 1.0 } else { ms / camera_lag_ms })
-
+    // A paused race or a finished sampler isn't drawn over and over.
+    if frame == shown { continue }
     if workbox.detail != detail_needed() { workbox = Workbox(detail_needed()) }
-    scene.draw(pen, workbox, game.contest, fit_pixels(canvas))
+    frame.scene.draw(pen, workbox, frame.contest, frame.size)
+    shown = frame
   }
+}
+
+// Catches up with all that has happened since a frame was shown, and plays its sounds.
+fn next_scene(shown: Frame, ms: F64) -> Scene {
+  happenings = cues.between(shown.contest, game.contest)
+  if game.screen != :menu {
+    for cue in happenings { sound.play(cue) }
+  }
+
+  var scene = copy shown.scene
+  scene.advance(game.contest, happenings, ms / 1000.0)
+  scene.move_camera(wanted_shot(), if prefers_stillness() { 1.0 } else { ms / camera_lag_ms })
+  scene
 }
 
 fn wanted_shot() -> Shot {

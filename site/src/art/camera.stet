@@ -42,7 +42,9 @@ pub fn both_buses(contest: Contest, narrowest: F64) -> Shot {
   }
 }
 
+// The last hair's breadth is taken at once, so that the camera comes to rest.
 pub fn Shot.toward(self, other: Shot, fraction: F64) -> Shot {
+  if @centre.distance_to(other.centre) + @size.distance_to(other.size) < 0.5 { return other }
   Shot {
     centre: @centre.toward(other.centre, fraction),
     size: @size.toward(other.size, fraction),

@@ -1,7 +1,7 @@
 // The things that fly about for a moment: fluff, ripples in the linen, and words.
 import browser
 import math { tau }
-import random { Rng }
+import random
 import ../commentary { driver_name }
 import ../rules/bus { Team }
 import ../rules/contest { Contest }
@@ -16,9 +16,9 @@ type Look = fluff(size: F64, angle: F64) | ripple | words(text: Text, size: Int)
 
 data Wisp { look: Look, colour: Floss, at: Point, velocity: Point, lifetime: F64, age: F64 = 0.0 }
 
-pub type Flurry { wisps: List<Wisp>, rng: Rng }
+pub type Flurry { wisps: List<Wisp> }
 
-pub fn Flurry.new() -> Flurry { Flurry { wisps: [], rng: random.new(1) } }
+pub fn Flurry.new() -> Flurry { Flurry { wisps: [] } }
 
 pub fn Flurry.mark(edit self, cue: Cue, contest: Contest) {
   overhead = on_road(contest.leg(), middle).moved(0.0, -84.0)
@@ -44,12 +44,24 @@ pub fn Flurry.mark(edit self, cue: Cue, contest: Contest) {
 
 fn Flurry.introduce_drivers(edit self, contest: Contest) {
   for team in Team.all {
-    @say(driver_name(contest, team), above(contest, team, -72.0), floss.of_team(team), size: 34, lifetime: 1.8)
+    @say(
+      driver_name(contest, team),
+      above(contest, team, -72.0),
+      floss.of_team(team),
+      size: 34,
+      lifetime: 1.8,
+    )
   }
 }
 
 fn Flurry.ripple(edit self, at: Point) {
-  @wisps.push(Wisp { look: :ripple, colour: floss.bark, at, velocity: Point(0.0, 0.0), lifetime: 0.4 })
+  @wisps.push(Wisp {
+    look: :ripple,
+    colour: floss.bark,
+    at,
+    velocity: Point(0.0, 0.0),
+    lifetime: 0.4,
+  })
 }
 
 fn Flurry.unravel(edit self, at: Point, colour: Floss, fares_lost: Int) {
@@ -72,11 +84,12 @@ fn Flurry.say(edit self, text: Str, at: Point, colour: Floss, size: Int = 28, li
 }
 
 fn Flurry.shower(edit self, at: Point, colour: Floss, count: Int, speed: F64) {
+  var rng = random.new(at.x.to_int_clamped() + @wisps.size)
   for _ in 0..count {
-    angle = tau * @rng.float()
-    velocity = Point(0.0, -0.3 * speed).along(angle, speed * @rng.float())
-    look = Look.fluff(2.5 + 6.0 * @rng.float(), angle)
-    @wisps.push(Wisp { look, colour, at, velocity, lifetime: (0.5 + @rng.float()) * speed / 330.0 })
+    angle = tau * rng.float()
+    velocity = Point(0.0, -0.3 * speed).along(angle, speed * rng.float())
+    look = Look.fluff(2.5 + 6.0 * rng.float(), angle)
+    @wisps.push(Wisp { look, colour, at, velocity, lifetime: (0.5 + rng.float()) * speed / 330.0 })
   }
 }
 

@@ -5,7 +5,7 @@ import ../rules/course { Leg }
 import ../rules/ledge { ledge_length }
 import ../rules/round { Round }
 import ./floss
-import ./layout { cloth_width, hairpin, on_road }
+import ./layout { cloth_height, cloth_width, hairpin, on_road }
 import ./lettering
 import ./needle { Pen }
 import ./patch { placed }
@@ -17,10 +17,19 @@ import ./veil
 import ./workbox { Workbox }
 
 // `depths` are those of the buses in the latest round, around which a veil may hide the rest.
-pub fn draw(pen: Pen, workbox: Workbox, contest: Contest, depths: [F64], veiled: F64) {
+// Nothing needs to be drawn below `bottom`.
+pub fn draw(
+  pen: Pen,
+  workbox: Workbox,
+  contest: Contest,
+  depths: [F64],
+  veiled: F64,
+  bottom: F64 = cloth_height,
+) {
   workbox.cloth.draw(pen)
   for index, round in contest.rounds[..contest.index] {
-    if not round.is_over() { continue }
+    is_in_view = hairpin(Leg.all[index]).any(point => point.y < bottom)
+    if not (round.is_over() and is_in_view) { continue }
     outcome(pen, Leg.all[index], round, 1.0)
     race.draw(pen, workbox, Leg.all[index], round, race.surfaced)
   }

@@ -43,6 +43,6 @@ pub fn Scene.draw(self, pen: Pen, workbox: Workbox, contest: Contest, screen: Po
 
   // Careful smoothing is slow, but without it the weave shimmers when it's seen from far off.
   pen.image_smoothing_quality = if scale < workbox.detail / 2.0 { :medium } else { :low }
-  sampler.draw(pen, workbox, contest, @depths, @shot.veil)
+  sampler.draw(pen, workbox, contest, @depths, @shot.veil, bottom: corner.y + screen.y / scale)
   @flurry.draw(pen)
 }
