@@ -12,7 +12,7 @@
 h2 { margin: 0; color: var(--gold); font: italic 1.9rem/1.15 var(--font-heading); outline: none }
 p { margin: 0; font-size: 0.9rem }
 
-.results :global(:is(div, table, thead, tr, th, td)) { background: none }
+.results :global(:is(div, table, thead, tr, th, td)) { background: none; box-shadow: none }
 
 .results :global(:is(th, td)) {
   height: auto;

@@ -31,7 +31,7 @@ pub fn Flurry.mark(edit self, cue: Cue, contest: Contest) {
     :plunged(team, _) => @ripple(above(contest, team, 10.0))
     :ducked_late(team) => @say("Phew!", above(contest, team, -62.0), floss.of_team(team))
     :boarded(team, fares) =>
-      @say("+{fares}", above(contest, team, 92.0), floss.of_team(team), size: 22, lifetime: 0.6)
+      @say("+{fares}", above(contest, team, 112.0), floss.of_team(team), size: 22, lifetime: 0.6)
     :snagged(team, lost) => {
       @shower(above(contest, team, 20.0), floss.of_team(team), 16, 240.0)
       @say(loss("Snagged!", lost), above(contest, team, -62.0), floss.of_team(team))
