@@ -1,4 +1,5 @@
 import ./rules/contest { Seats }
+import ./rules/driver
 
 fn played_out(seats: Seats) -> Contest {
   var contest = Contest(12, seats)
@@ -9,6 +10,16 @@ fn played_out(seats: Seats) -> Contest {
 test "the verdict names a computer that wins, and puts its score first" {
   contest = played_out(Seats { blue: :bobbin })
   expect verdict(contest) == "Mme Bobbin wins, {contest.score(:blue)} to {contest.score(:red)}"
+}
+
+test "the verdict speaks to a person who wins alone" {
+  var contest = Contest(12, Seats { blue: :mabel })
+  while contest.phase != :over {
+    if driver.Driver.bobbin.presses(contest.round(), :red, 1) { contest.press(:red) }
+    contest.tick()
+  }
+
+  expect verdict(contest) == "You win, {contest.score(:red)} to {contest.score(:blue)}"
 }
 
 expect verdict(Contest(12, Seats {})) == "A tie, at 0 each"

@@ -1,10 +1,29 @@
-import test_tabs { becomes_true, css, wait }
+import test_tabs { BrowserTab, becomes_true, css, wait }
 import ./art/camera
-import ./art/layout { hairpin }
-import ./playing { colour_on_cloth, figures, open_game, shade }
+import ./art/layout { hairpin, on_road }
+import ./art/point { Point }
+import ./playing { Shade, colour_on_cloth, figures, open_game, shade }
 import ./rules/course { Leg }
 
 with test_tabs
+
+// Reads back the figure that's cross-stitched around a point, a row at a time.
+fn figure_at(tab: BrowserTab, centre: Point, size: F64, thread: Shade) -> Text {
+  List
+    .filled_by(7, row => {
+      List
+        .filled_by(5, column => {
+          at = centre.moved(F64(column - 2) * size, F64(row - 3) * size)
+          if shade(colour_on_cloth(tab, camera.whole_sampler, at)) == thread { "#" } else { "." }
+        })
+        .join("")
+    })
+    .join(" ")
+}
+
+const seven = "##### ....# ...#. ..#.. .#... .#... .#..."
+const eight = ".###. #...# #...# .###. #...# #...# .###."
+const nine = ".###. #...# #...# .#### ....# ....# .###."
 
 // Nobody presses, so every meeting is a tie, and the bus that's going downhill is unpicked.
 test "a whole match ends in a sampler and a scorecard, and then another can begin" {
@@ -13,7 +32,7 @@ test "a whole match ends in a sampler and a scorecard, and then another can begi
   tab.resize(480, 320)
   wait(80s)
   expect becomes_true(10s, () => tab.is_visible("Race again"))
-  tab.resize(1700, 1500)
+  tab.resize(2200, 2030)
   tab.press("space")
   wait(300ms)
 
@@ -30,6 +49,13 @@ test "a whole match ends in a sampler and a scorecard, and then another can begi
   bends =
     Leg.all[..5].map(leg => shade(colour_on_cloth(tab, camera.whole_sampler, hairpin(leg)[10])))
   expect bends == [:red, :blue, :red, :blue, :red]
+  expect figure_at(tab, on_road(:meadow, 56_000).moved(0.0, -80.0), 5.2, :red) == eight
+  expect figure_at(tab, on_road(:granny, 0).moved(0.0, -80.0), 5.2, :blue) == nine
+
+  // These are the last figures of the two totals, and the winner's crown.
+  expect figure_at(tab, Point(637.0, 1790.0), 9.0, :red) == eight
+  expect figure_at(tab, Point(857.0, 1790.0), 9.0, :blue) == seven
+  expect shade(colour_on_cloth(tab, camera.whole_sampler, Point(610.0, 1744.0))) == :gold
 
   // The browser encodes the picture in real time, so only the test's own limit can bound this wait.
   tab.click("Save the sampler")

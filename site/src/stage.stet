@@ -12,7 +12,6 @@ import ./sound
 
 // After a longer hitch than this, the game slows down and doesn't jump ahead.
 const longest_frame_ms = 100.0
-const camera_lag_ms = 320.0
 
 // Everything that the picture on the canvas depends on.
 data Frame { scene: Scene, contest: Contest, size: Point }
@@ -59,7 +58,7 @@ fn next_scene(shown: Frame, ms: F64) -> Scene {
 
   var scene = copy shown.scene
   scene.advance(game.contest, happenings, ms / 1000.0)
-  scene.move_camera(wanted_shot(), if prefers_stillness() { 1.0 } else { ms / camera_lag_ms })
+  scene.move_camera(wanted_shot(), if prefers_stillness() { 1.0 } else { ms / camera.lag_ms })
   scene
 }
 

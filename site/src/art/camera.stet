@@ -16,9 +16,12 @@ pub const whole_sampler = Shot {
 
 pub const title = Shot { centre: Point(cloth_width / 2.0, 390.0), size: Point(cloth_width, 780.0) }
 
+// The camera trails this far behind the shot that's wanted, which smooths its moves.
+pub const lag_ms = 320.0
+
 const ledge_height = 340.0
 
-// Each driver can see at least this far ahead.
+// This much of the road is kept in view beyond each bus.
 const view_ahead = 300.0
 
 pub fn whole_ledge(leg: Leg) -> Shot {
