@@ -27,7 +27,7 @@ test "the better driver leads at the end, from either seat" {
   expect contest.leader() == winner
 }
 
-test "whatever is pressed, all six rounds are over in two minutes" (
+test "with presses at random, all six rounds are over in two minutes" (
   seed: u32,
   seats: Seats,
   presses: List<(u8, Team)>,

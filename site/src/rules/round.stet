@@ -12,9 +12,11 @@ pub type Round {
   pub readonly waiting: List<Passenger>,
   pub readonly red: Bus,
   pub readonly blue: Bus,
-  // A snag can hand over right of way at the last instant. Nobody is unpicked for this many more
-  // ticks, so that the drivers have time to see it.
+  // A snag or a rival's press can put a bus in danger at the last instant. Nobody is unpicked for
+  // this many more ticks, so that its driver has time to see it.
   pub readonly notice: Size = 0,
+  // Whether the buses spent the last tick waiting for the notice to run out.
+  pub readonly is_nose_to_nose: Bool = false,
 }
   claim @red.team == :red and @blue.team == :blue
   claim not (@red.is_unpicked and @blue.is_unpicked)
@@ -55,18 +57,26 @@ pub fn Round.press(edit self, team: Team) {
   claim identical(@bus(team.rival()), (old self).bus(team.rival()))
   claim @bus(team).fares == (old self).bus(team).fares
   claim @bus(team).is_unpicked == (old self).bus(team).is_unpicked
-  claim @notice == old @notice
+
+  // A press changes the notice only if it puts the rival in danger.
+  claim @notice == old @notice or @must_give_way(team.rival())
 
   // A press can give right of way away, and can never take it.
   claim if old @right_of_way() != team { @right_of_way() != team }
 
   if team == :red { @red.plunge() } else { @blue.plunge() }
+
+  // A climbing bus keeps right of way through a press if its rival has no stitch either. A wait
+  // that has begun isn't started again, or pressing twice between ticks could hold the race up for
+  // ever.
+  if @must_give_way(team.rival()) and not @is_nose_to_nose { @notice = notice_ticks }
 }
 
 // A meeting is settled before anything moves, so it goes by the right of way as it last stood.
 pub fn Round.tick(edit self) {
   holder = @right_of_way()
   is_meeting = @gap() < bus_length and @must_give_way(holder.rival())
+  @is_nose_to_nose = is_meeting and @notice > 0
   if @notice > 0 {
     @notice -= 1
 

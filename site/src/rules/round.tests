@@ -1,3 +1,4 @@
+import ./course { Leg }
 import ./ledge { middle }
 
 fn open_road(uphill: Team, waiting: List<Passenger> = []) -> Round {
@@ -91,4 +92,79 @@ test "a driver who loses right of way at the last instant has time to give way" 
   if gives_way { round.press(:red) }
   run_out(edit round)
   expect round.red.is_unpicked == not gives_way and round.blue.has_arrived()
+}
+
+fn run(edit round: Round, ticks: Int) {
+  for _ in 0..ticks { round.tick() }
+}
+
+// Red's last press puts it on the side of the snagged blue bus, which it's touching. Neither has
+// any stitch, and red is climbing.
+fn ambushed_by_red() -> Round {
+  var round = Leg.tangle.lay_out(12)
+  for ticks in 1..=1121 {
+    round.tick()
+    if [48, 515, 810].has(ticks) { round.press(:blue) }
+    if [379, 582, 1121].has(ticks) { round.press(:red) }
+  }
+
+  round
+}
+
+test "a snagged bus has 0.6 seconds to give way to a rival who comes through beside it" {
+  gives_way = each(true, false)
+  ambush = ambushed_by_red()
+  expect ambush.blue.stall > 0 and ambush.gap().abs() < bus_length and ambush.must_give_way(:blue)
+
+  var round = copy ambush
+  run(edit round, 120)
+  expect round.red == ambush.red and round.blue == ambush.blue
+  if gives_way { round.press(:blue) }
+  round.tick()
+  expect round.blue.is_unpicked == not gives_way
+  run_out(edit round)
+  expect round.red.has_arrived() and round.blue.has_arrived() == gives_way
+}
+
+test "two presses at once don't stretch a wait nose to nose" {
+  pair = each([Team.red, :red], [Team.blue, :blue], [Team.red, :blue], [Team.blue, :red])
+  var round = ambushed_by_red()
+  for _ in 0..120 {
+    round.tick()
+    for team in pair { round.press(team) }
+  }
+
+  expect round.blue.is_racing()
+  round.tick()
+  expect round.blue.is_unpicked
+}
+
+test "a rival who goes away and comes back gives the whole warning again" {
+  var round = ambushed_by_red()
+  run(edit round, 119)
+  round.press(:red)
+  round.tick()
+  round.press(:red)
+  run(edit round, 120)
+  expect round.blue.is_racing()
+  round.tick()
+  expect round.blue.is_unpicked
+}
+
+test "a bus that pops up under its rival is unpicked with no wait" {
+  var round = open_road(each(Team.red, Team.blue))
+  round.press(:blue)
+  run_until_gap(edit round, 1000)
+  round.press(:blue)
+  round.tick()
+  expect round.blue.is_unpicked
+}
+
+test "a driver who loses right of way at the last instant is unpicked 0.6 seconds later" {
+  var round = snagged_in_front_of_blue()
+  while not round.must_give_way(:red) and not round.is_over() { round.tick() }
+  run(edit round, 120)
+  expect round.red.is_racing()
+  round.tick()
+  expect round.red.is_unpicked
 }
