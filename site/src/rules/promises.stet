@@ -35,7 +35,8 @@ pub proof fn the_longer_stitch_wins_a_meeting(round: Round, winner: Team) {
   }
 }
 
-pub proof fn nobody_is_unpicked_unwarned_or_untouched(round: Round, team: Team) {
+// warnings.stet says how long the warning has lasted by then.
+pub proof fn only_a_touching_bus_that_must_give_way_is_unpicked(round: Round, team: Team) {
   require gets_unpicked(round, team)
   claim round.must_give_way(team) and round.right_of_way() == team.rival()
   claim (round.red.place() - round.blue.place()).abs() < bus_length

@@ -1,0 +1,97 @@
+// What the game promises about how long a warning lasts, and a wait. These cover a whole round,
+// whatever is pressed and whenever. They're proved, and never run.
+import ./bus { Team, bus_length, ticks_a_second, top_speed }
+import ./ledge { Ledge }
+import ./passenger { Passenger }
+import ./round { Round }
+
+// This is the README's 0.6 seconds. It isn't taken from round.stet, which it's here to check.
+const promised_ticks = ticks_a_second * 6 / 10
+
+pub type Move = tick | press(Team)
+
+// Any round, and all that has happened in it so far.
+pub data Play { ledge: Ledge, uphill: Team, waiting: List<Passenger>, moves: List<Move> }
+
+// A bus is unpicked only after 0.6 seconds of unbroken warning, unless its own press began that.
+pub proof fn nobody_is_unpicked_unwarned_or_untouched(play: Play, team: Team) {
+  spec keeper = play.timed(team)
+
+  require not keeper.round.bus(team).is_unpicked and keeper.after(:tick).round.bus(team).is_unpicked
+
+  claim keeper.warned_for >= promised_ticks or keeper.pressed_into_it
+  claim are_touching(keeper.round)
+}
+
+pub proof fn a_wait_nose_to_nose_is_short(play: Play, team: Team) {
+  claim play.timed(team).stood_for <= promised_ticks
+}
+
+// Someone with a stopwatch, who follows one team's bus and knows nothing of the round's notice.
+data Timekeeper {
+  round: Round,
+  team: Team,
+  // The ticks in a row for which the bus has been told to give way.
+  warned_for: Size = 0,
+  // Whether its own driver pressed between the last tick with no warning and the first with one.
+  pressed_into_it: Bool = false,
+  // The ticks in a row for which the buses have touched on the same side, and neither was unpicked.
+  stood_for: Size = 0,
+}
+
+fn Timekeeper.after(self, move: Move) -> Timekeeper {
+  var next = copy self
+  match move {
+    :press(team) => {
+      next.round.press(team)
+      if team == @team and @warned_for == 0 { next.pressed_into_it = true }
+    }
+    :tick => {
+      next.round.tick()
+      is_warned = @round.must_give_way(@team)
+      next.warned_for = if is_warned { @warned_for + 1 } else { 0 }
+      next.pressed_into_it = is_warned and @pressed_into_it
+      is_standing = are_touching(@round) and are_touching(next.round)
+      next.stood_for = if is_standing { @stood_for + 1 } else { 0 }
+    }
+  }
+
+  next
+}
+
+fn are_touching(round: Round) -> Bool {
+  round.red.is_racing()
+    and round.blue.is_racing()
+    and round.red.side == round.blue.side
+    and (round.red.place() - round.blue.place()).abs() < bus_length
+}
+
+fn Play.timed(self, team: Team) -> Timekeeper {
+  claim result.team == team and warning_is_on_time(result) and wait_is_on_time(result)
+
+  var keeper = Timekeeper { round: Round(@ledge, @uphill, @waiting), team }
+  for move in @moves {
+    invariant keeper.team == team and warning_is_on_time(keeper) and wait_is_on_time(keeper)
+
+    keeper = keeper.after(move)
+  }
+
+  keeper
+}
+
+// What's still owed of a warning will be made up by the notice, or by the road between the buses.
+spec fn warning_is_on_time(keeper: Timekeeper) -> Bool {
+  (round, owed) = (keeper.round, promised_ticks - keeper.warned_for)
+  has_time = round.notice >= owed or round.gap() >= bus_length + owed * 2 * top_speed
+  if keeper.pressed_into_it { return true }
+  if keeper.warned_for > 0 { return has_time }
+
+  // A press gives no new notice during a wait, so the unwarned bus has to be safe from one.
+  if round.is_nose_to_nose { return round.right_of_way() == keeper.team }
+  has_time or not round.must_give_way(keeper.team)
+}
+
+spec fn wait_is_on_time(keeper: Timekeeper) -> Bool {
+  keeper.stood_for + keeper.round.notice <= promised_ticks
+    and keeper.round.is_nose_to_nose == (keeper.stood_for > 0)
+}
