@@ -12,6 +12,8 @@ import ./thread
 
 // The stitch that has right of way is laid on gold, whichever side of the cloth it's on.
 pub fn gild_longer_stitch(pen: Pen, leg: Leg, round: Round) {
+  claim if round.may_yet_meet() { needle.stroke called }
+
   if not round.may_yet_meet() { return }
   bus = round.bus(round.right_of_way())
   from = thread.point_after(leg, bus.team, bus.travelled - bus.stitch)
@@ -20,6 +22,22 @@ pub fn gild_longer_stitch(pen: Pen, leg: Leg, round: Round) {
 }
 
 pub fn draw(pen: Pen, leg: Leg, round: Round) {
+  // On any ledge and at any distance, the pennants fly for as long as the buses may yet meet.
+  spec loser = round.right_of_way().rival()
+  claim if round.may_yet_meet() {
+    fly(leg: leg, bus: round.bus(loser.rival()), words: "RIGHT OF WAY") called and crown called
+  }
+
+  claim if round.must_give_way(loser) {
+    fly(leg: leg, bus: round.bus(loser), words: "GIVE WAY!") called
+  }
+
+  // A pennant never says what isn't so.
+  claim before fly(_, _, bus, words, _, _) {
+    (words == "RIGHT OF WAY" and round.right_of_way() == bus.team)
+      or (words == "GIVE WAY!" and round.must_give_way(bus.team))
+  }
+
   if not round.may_yet_meet() { return }
   holder = round.right_of_way()
   fly(pen, leg, round.bus(holder), "RIGHT OF WAY", floss.gold.lighter(10), floss.ink)

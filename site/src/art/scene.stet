@@ -35,6 +35,9 @@ pub fn Scene.advance(edit self, contest: Contest, cues: [Cue], seconds: F64) {
 }
 
 pub fn Scene.draw(self, pen: Pen, workbox: Workbox, contest: Contest, screen: Point) {
+  // Every picture has the round that's being raced, and so shows its right of way.
+  claim race.draw(leg: contest.leg(), round: contest.round()) called
+
   (scale, corner) = (@shot.scale(screen), @shot.corner(screen))
   pen.reset_transform()
   pen.clear_rect(0, 0, screen.x, screen.y)
