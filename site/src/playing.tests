@@ -3,6 +3,7 @@ import test_tabs { BrowserTab, TestColor, css, open_blank_tab }
 import ./art/camera { Shot }
 import ./art/layout { on_road }
 import ./art/point { Point }
+import ./rules/bus { Team }
 import ./rules/course { Leg }
 
 // In pattern 12, each bus has the same first ledge ahead of it. There's a rockfall at 12,246, its
@@ -41,6 +42,11 @@ pub fn shade(colour: TestColor) -> Shade {
   if r > 190 and g > b + 70 { return :gold }
   if min(r, b) > g + 15 { return :purple }
   if max(r, max(g, b)) < 150 { :dark } else { :pale }
+}
+
+// How far a pixel leans toward a team's colour, which still shows through linen or tissue paper.
+pub fn tint(colour: TestColor, team: Team) -> Int {
+  if team == :red { colour.r - max(colour.g, colour.b) } else { colour.b - colour.r }
 }
 
 // What's drawn at a place on the leg that's being raced, this high above the middle of the road.
