@@ -61,10 +61,10 @@ pub fn Follower.run_until(edit self, is_there: fn(Contest) -> Bool) {
 
 fn Follower.work_out_frame(edit self) {
   for _ in 0..20 { @contest.tick() }
-  wanted = if @contest.phase == :racing {
-    camera.both_buses(@contest, @device.narrowest_shot)
-  } else {
-    camera.whole_ledge(@contest.leg())
+  wanted = match @contest.phase {
+    :racing => camera.both_buses(@contest, @device.narrowest_shot)
+    :over => camera.whole_sampler
+    else => camera.whole_ledge(@contest.leg())
   }
 
   @shot = @shot.toward(wanted, 100.0 / camera.lag_ms)
