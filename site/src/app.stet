@@ -8,6 +8,10 @@ import ./results { Results }
 import ./sound { MuteButton }
 import ./stage { Stage }
 
+// However long a frame takes, the race never jumps ahead by more than a tenth of a second. (A time
+// that isn't a number doesn't move it at all.)
+claim before game.advance(ms) { ms <= 100.0 or ms.is_nan() }
+
 // A key is known by its letter or by its place, so Caps Lock or another alphabet doesn't jam it.
 fn hear_key(event: KeyEvent) {
   if game.screen != :race or event.ctrl or event.meta or event.alt { return }

@@ -1,5 +1,5 @@
 import test_tabs { wait }
-import ./playing { open_game, pennant_at, seen_at }
+import ./playing { figures, open_game, pennant_at, seen_at }
 
 with test_tabs
 
@@ -77,4 +77,30 @@ test "an unpicked bus bursts into fluff, and leaves only its outline" {
   wait(3500ms)
   expect air.count(place => seen_at(tab, place, 66.0) == :blue) == 0
   expect seen_at(tab, 29_800, 23.0) == :pale
+}
+
+// The buses are 1.1 seconds from meeting, and in a tenth of a second each comes about 650.
+test "three frames that take a second each move the race on by only three tenths" {
+  set_time_limit(120s)
+  tab = open_game()
+  wait(6s)
+  expect figures(tab, "blue")[0] == "8.3"
+  tab.set_frame_rate(1)
+  wait(3s)
+  expect figures(tab, "blue")[0] == "10.2"
+
+  // The lost time isn't made up afterward.
+  tab.set_frame_rate(10)
+  wait(300ms)
+  expect figures(tab, "blue")[0] == "12.3"
+}
+
+// After the countdown of 2.1 seconds, 80 ticks make a stitch of 1,958.
+test "the race runs at the same speed on a slow screen and a fast one" {
+  set_time_limit(120s)
+  tab = open_game()
+  wait(2s)
+  tab.set_frame_rate(each(10, 60, 120))
+  wait(501ms)
+  expect figures(tab, "red")[0] == "2.0"
 }
