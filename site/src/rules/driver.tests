@@ -1,4 +1,5 @@
 import ./course { Leg }
+import ./ledge { Ledge }
 
 // With no red driver, nobody presses red's button.
 fn race(leg: Leg, red: Driver?, blue: Driver, seed: Int) -> Round {
@@ -32,4 +33,47 @@ test "the gentle driver sometimes blunders, and the ruthless one doesn't hit the
   expect rounds.any(round => round.red.is_unpicked)
   expect rounds.any(round => not round.red.snags.is_empty())
   expect season(:bobbin, :bobbin).all(round => round.red.snags + round.blue.snags == [])
+}
+
+// The rival dives, and the driver then hands it right of way by pressing twice. So the driver is
+// safe on the front, but ducks for as long as it believes that the rival is there too.
+test "a driver goes by the side that its rival has left, until its reaction time is up" {
+  (driver, reaction) = each((Driver.mabel, 3000), (Driver.tack, 1800), (Driver.bobbin, 1000))
+  team = each(Team.red, Team.blue)
+  var round = Round(Ledge(), team.rival(), [])
+  while round.gap() > 2000 + 2 * reaction { round.tick() }
+  for presser in [team.rival(), team, team] { round.press(presser) }
+
+  while round.bus(team.rival()).stitch < reaction - 100 { round.tick() }
+  while round.bus(team.rival()).stitch < reaction {
+    expect driver.presses(round, team, 1)
+    round.tick()
+  }
+
+  while round.may_yet_meet() {
+    expect not driver.presses(round, team, 1)
+    round.tick()
+  }
+}
+
+test "every driver holds its line with right of way, and the best one ducks in time without it" (
+  driver: Driver,
+  uphill: Team,
+  seed: Int,
+) {
+  var round = Round(Ledge(), uphill, [])
+  while round.may_yet_meet() {
+    expect not driver.presses(round, uphill, seed)
+    if round.gap() < bus_length { expect Driver.bobbin.presses(round, uphill.rival(), seed) }
+    round.tick()
+  }
+}
+
+// A tenth of a second at the least speed is 480.
+test "no driver presses twice in a tenth of a second" {
+  for round in season(:mabel, each(Driver.tack, Driver.bobbin)) {
+    for holes in [round.red.holes, round.blue.holes] {
+      for i in 1..holes.size { expect holes[i] - holes[i - 1] > 480 }
+    }
+  }
 }
