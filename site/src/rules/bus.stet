@@ -83,6 +83,9 @@ pub fn Bus.drive(edit self, ledge: Ledge) {
       and @stall <= old @stall
   }
 
+  // A snag spills three fares, or all that there are.
+  claim @fares == if @stall > old @stall { max(old @fares - 3, 0) } else { old @fares }
+
   if not @is_racing() { return }
   if @stall > 0 {
     @stall -= 1

@@ -1,5 +1,7 @@
 // What the game promises its drivers about any tick of any round. These are proved, and never run.
-import ./bus { Team, bus_length, ticks_a_second }
+import ./bus { Bus, Team, bus_length, ticks_a_second }
+import ./ledge { Obstacle, one_stitch, reach }
+import ./passenger { Passenger }
 import ./round { Round }
 
 fn after_a_tick(round: Round) -> Round {
@@ -33,6 +35,18 @@ pub proof fn the_longer_stitch_wins_a_meeting(round: Round, winner: Team) {
       and after_a_tick(round).blue == round.blue
       and after_a_tick(round).notice < round.notice
   }
+}
+
+// The page shows right of way for as long as `may_yet_meet`, and warns the bus that
+// `must_give_way`.
+pub proof fn the_signs_apply_until_the_buses_are_past(round: Round, team: Team) {
+  spec (bus, rival) = (round.bus(team), round.bus(team.rival()))
+  spec are_past = round.red.place() >= round.blue.place() + bus_length
+  spec is_shorter =
+    bus.stitch < rival.stitch or (bus.stitch == rival.stitch and team != round.uphill)
+  claim round.may_yet_meet() == (bus.is_racing() and rival.is_racing() and not are_past)
+  claim round.must_give_way(team)
+    == (round.may_yet_meet() and bus.side == rival.side and is_shorter)
 }
 
 // warnings.stet says how long the warning has lasted by then.
@@ -70,4 +84,52 @@ pub proof fn a_change_of_hands_gives_notice(round: Round, team: Team) {
 pub proof fn nobody_boards_on_the_back(round: Round, team: Team) {
   require round.bus(team).side == :back
   claim after_a_tick(round).bus(team).fares <= round.bus(team).fares
+}
+
+fn runs_into(bus: Bus, obstacle: Obstacle) -> Bool {
+  (obstacle.hazard == :rockfall) == (bus.side == :front)
+    and (obstacle.at - bus.place()).abs() < reach
+    and not bus.snags.has(obstacle)
+}
+
+// Rockfalls snag a bus on the front, and knots one on the back. Nothing else costs a bus its fares
+// or its stitch, unless it's unpicked.
+pub proof fn a_bus_snags_just_when_it_runs_into_something(round: Round, team: Team) {
+  spec (was, now) = (round.bus(team), after_a_tick(round).bus(team))
+
+  require was.is_racing() and not now.is_unpicked
+
+  spec is_moving = was.stall == 0 and not after_a_tick(round).is_nose_to_nose
+  claim if is_moving and round.ledge.obstacles.any(obstacle => runs_into(was, obstacle)) {
+    now.stall > 0 and now.stitch == 0 and now.travelled == was.travelled
+  } else {
+    now.stall <= was.stall and now.stitch >= was.stitch and now.fares >= was.fares
+  }
+}
+
+// What a passenger would pay this bus, if it's on the front and within a stitch of them.
+spec fn offer(passenger: Passenger, bus: Bus) -> Int {
+  if bus.side == :back or (passenger.at - bus.place()).abs() > one_stitch { return 0 }
+  match passenger.waits_for {
+    some(team) => if team == bus.team { 1 } else { 0 }
+    none => 2
+  }
+}
+
+pub proof fn a_bus_gains_only_what_a_passenger_offers(round: Round, team: Team) {
+  spec now = after_a_tick(round).bus(team)
+  spec gain = now.fares - round.bus(team).fares
+
+  require gain > 0 and now.stall <= round.bus(team).stall
+
+  claim any passenger in round.waiting { offer(passenger, now) == gain }
+}
+
+spec fn fares_in_play(round: Round) -> Int {
+  round.red.fares + round.blue.fares + round.waiting.sum(passenger => passenger.fare())
+}
+
+// So nobody pays twice, or pays both buses.
+pub proof fn fares_come_only_from_passengers_who_leave_the_queue(round: Round) {
+  claim fares_in_play(after_a_tick(round)) <= fares_in_play(round)
 }
