@@ -4,7 +4,7 @@ import ./ledge { Obstacle, one_stitch, reach }
 import ./passenger { Passenger }
 import ./round { Round }
 
-fn after_a_tick(round: Round) -> Round {
+pub fn after_a_tick(round: Round) -> Round {
   var next = copy round
   next.tick()
   next
@@ -120,9 +120,13 @@ pub proof fn a_bus_gains_only_what_a_passenger_offers(round: Round, team: Team) 
   spec now = after_a_tick(round).bus(team)
   spec gain = now.fares - round.bus(team).fares
 
-  require gain > 0 and now.stall <= round.bus(team).stall
+  require gain > 0
 
-  claim any passenger in round.waiting { offer(passenger, now) == gain }
+  // A snag in the same tick can spill some of it.
+  claim any passenger in round.waiting {
+    offer(passenger, now) == gain
+      or (offer(passenger, now) > gain and now.stall > round.bus(team).stall)
+  }
 }
 
 spec fn fares_in_play(round: Round) -> Int {

@@ -3,7 +3,7 @@ import ./bus { Bus, Team, bus_length, ticks_a_second }
 import ./ledge { Ledge }
 import ./passenger { Passenger }
 
-const notice_ticks = ticks_a_second * 6 / 10
+pub const notice_ticks = ticks_a_second * 6 / 10
 
 pub type Round {
   pub readonly ledge: Ledge,
@@ -20,6 +20,7 @@ pub type Round {
 }
   claim @red.team == :red and @blue.team == :blue
   claim not (@red.is_unpicked and @blue.is_unpicked)
+  claim @notice <= notice_ticks
 
 pub fn Round.new(ledge: Ledge, uphill: Team, waiting: List<Passenger>) -> Round {
   Round { ledge, uphill, waiting, red: Bus(:red), blue: Bus(:blue) }

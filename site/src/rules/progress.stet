@@ -1,0 +1,65 @@
+// Why a race always ends, whatever is pressed. This is proved, and never run.
+import ./bus { Bus, Team, stall_ticks }
+import ./ledge { Ledge, Obstacle, ledge_length }
+import ./promises { after_a_tick }
+import ./round { Round, notice_ticks }
+
+// There's only so much racing left. Every tick uses some up, and no press adds any.
+pub proof fn a_race_ends(round: Round, team: Team) {
+  require not round.is_over()
+  claim 0 <= racing_left(after_a_tick(round)) < racing_left(round)
+  claim racing_left(after_a_press(round, team)) == racing_left(round)
+
+  driving_runs_down(round.red, round.ledge)
+  driving_runs_down(round.blue, round.ledge)
+}
+
+// At worst, there's a whole wait nose to nose before each tick of driving.
+spec fn racing_left(round: Round) -> Int {
+  driving = driving_left(round.red, round.ledge) + driving_left(round.blue, round.ledge)
+  driving * (notice_ticks + 1) + if round.is_nose_to_nose { round.notice } else { notice_ticks }
+}
+
+// A bus moves in every tick for which it isn't snagged, and each obstacle can snag it only once.
+spec fn driving_left(bus: Bus, ledge: Ledge) -> Int {
+  claim result >= 0
+
+  if not bus.is_racing() { return 0 }
+  ledge_length - bus.travelled + bus.stall + unhit(ledge.obstacles, bus.snags) * (stall_ticks + 1)
+}
+
+spec fn unhit(obstacles: [Obstacle], snags: [Obstacle]) -> Int {
+  obstacles.count(obstacle => not snags.has(obstacle))
+}
+
+proof fn driving_runs_down(bus: Bus, ledge: Ledge) {
+  claim if bus.is_racing() {
+    driving_left(after_driving(bus, ledge), ledge) < driving_left(bus, ledge)
+  }
+
+  snags = after_driving(bus, ledge).snags
+  if snags.size > bus.snags.size {
+    a_snag_leaves_fewer(ledge.obstacles, bus.snags, snags[bus.snags.size])
+  }
+}
+
+proof fn a_snag_leaves_fewer(obstacles: [Obstacle], snags: [Obstacle], hit: Obstacle) {
+  require not snags.has(hit)
+  claim unhit(obstacles, snags + [hit]) <= unhit(obstacles, snags) - Int(obstacles.has(hit))
+
+  if obstacles.size > 0 {
+    a_snag_leaves_fewer(obstacles[..obstacles.size - 1], snags, hit)
+  }
+}
+
+fn after_driving(bus: Bus, ledge: Ledge) -> Bus {
+  var next = copy bus
+  next.drive(ledge)
+  next
+}
+
+fn after_a_press(round: Round, team: Team) -> Round {
+  var next = copy round
+  next.press(team)
+  next
+}
