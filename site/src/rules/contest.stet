@@ -1,5 +1,5 @@
 // A whole match: a countdown, a race and a rest on each leg of the road, from the foot to the top.
-import ./bus { Team, ticks_a_second }
+import ./bus { Team, ticks_a_second, top_speed }
 import ./course { Leg }
 import ./driver { Driver }
 import ./round { Round }
@@ -49,12 +49,21 @@ pub fn Contest.score(self, team: Team) -> Int { @rounds.sum(round => delivered(r
 
 // This is none while the scores are level.
 pub fn Contest.leader(self) -> Team? {
+  claim every team: Team { (result == team) == (@score(team) > @score(team.rival())) }
+
   Team.all.first_where(team => @score(team) > @score(team.rival()))
 }
 
 // A person's press, which counts only during a race, and never for the computer's bus.
 pub fn Contest.press(edit self, team: Team) {
   claim if old @phase != :racing or @seats.driver(team) is not none { identical(self, old self) }
+  claim if old (@phase == :racing
+      and @seats.driver(team) is none
+      and @round().bus(team).is_racing()) {
+    @round().bus(team).side != old @round().bus(team).side
+  }
+
+  claim identical(@round().bus(team.rival()), (old self).round().bus(team.rival()))
 
   if @phase == :racing and @seats.driver(team) is none { @rounds[@index].press(team) }
 }
@@ -63,6 +72,18 @@ pub fn Contest.tick(edit self) {
   // What's been sewn on an earlier leg stays as it is.
   claim @index >= old @index and @rounds.size == old @rounds.size
   claim every earlier in 0..old @index { identical(@rounds[earlier], (old @rounds)[earlier]) }
+
+  // The computer never presses a person's button, and no bus moves more than a tick's worth.
+  claim every team: Team {
+    (was, now) = ((old self).round().bus(team), @rounds[old @index].bus(team))
+    now.travelled - was.travelled <= top_speed
+      and (@seats.driver(team) is not none or now.holes == was.holes)
+  }
+
+  // A race goes on until each bus has arrived or been unpicked, and no longer.
+  claim if old @phase == :racing {
+    @index == old @index and (@phase != :racing) == @round().is_over()
+  }
 
   match @phase {
     :countdown(left) => @phase = if left > 1 { :countdown(left - 1) } else { :racing }

@@ -38,6 +38,9 @@ pub fn Leg.uphill(self) -> Team {
 }
 
 pub fn Leg.lay_out(self, seed: Int) -> Round {
+  claim never panics
+  claim result.ledge.obstacles.size == 2 * plan(self).size
+
   var rng = random.stream(seed, Int(self))
   var ledge = Ledge()
   for (hazard, earliest) in plan(self) {
