@@ -77,3 +77,13 @@ test "no driver presses twice in a tenth of a second" {
     }
   }
 }
+
+test "a driver who has just pressed can't press again at once, even to save itself" (
+  driver: Driver,
+) {
+  var round = Round(Ledge(), :red, [])
+  round.press(:blue)
+  while round.gap() > 2000 { round.tick() }
+  round.press(:blue)
+  expect round.must_give_way(:blue) and not driver.presses(round, :blue, 1)
+}
