@@ -1,5 +1,5 @@
-import test_tabs { css }
-import ./playing { open_menu }
+import test_tabs { BrowserTab, css, wait }
+import ./playing { Shade, open_menu, seen_at }
 
 with test_tabs
 
@@ -28,4 +28,22 @@ test "an address with a senseless pattern still gives a race" {
 test "aimless clicking and typing breaks nothing" {
   set_time_limit(5m)
   open_menu().run_random_steps(25)
+}
+
+// The colours of the coats at the stops on the left half of the first ledge.
+fn queue_after_starting_again(tab: BrowserTab) -> List<Shade> {
+  tab.click("Pause")
+  tab.click("Start again")
+  wait(200ms)
+  List.filled_by(10, stop => seen_at(tab, 3400 + 2100 * stop, 25.0))
+}
+
+test "each match has a new layout, unless the address names one" {
+  set_time_limit(120s)
+  (address, is_named) = each(("/", false), ("/?pattern=12", true))
+  tab = open_menu()
+  tab.visit(address)
+  tab.click("Race a friend")
+  first = queue_after_starting_again(tab)
+  expect (queue_after_starting_again(tab) == first) == is_named
 }

@@ -32,3 +32,7 @@ test "a press anywhere in each run-up dodges everything, from either end" (
 
   expect bus.snags.is_empty() and not bus.holes.is_empty()
 }
+
+test "another pattern moves the obstacles on every ledge" {
+  for leg in Leg.all { expect leg.lay_out(12).ledge != leg.lay_out(13).ledge }
+}
