@@ -23,6 +23,9 @@ pub view SaveButton() {
 }
 
 fn download() -> Bool {
+  // The picture is of the match that was just played, and has no tissue paper over it.
+  claim before sampler.draw(_, _, sewn, _, veiled, _) { sewn == game.contest and veiled == 0.0 }
+
   name = "right-of-stitch-{game.contest.seed}.png"
   picture = Patch(Point(0.0, 0.0), Point(cloth_width, cloth_height), detail, pen => {
     sampler.draw(pen, Workbox(detail), game.contest, race.surfaced, 0.0)

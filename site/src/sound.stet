@@ -15,6 +15,8 @@ pub fn wake() {
 }
 
 pub fn play(cue: Cue) {
+  claim if old @is_muted.value { sound never called }
+
   context = @audio else return
   if @is_muted.value { return }
   for note in tunes.notes(cue) { sound(context, note) }
