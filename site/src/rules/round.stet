@@ -59,8 +59,8 @@ pub fn Round.press(edit self, team: Team) {
   claim @bus(team).fares == (old self).bus(team).fares
   claim @bus(team).is_unpicked == (old self).bus(team).is_unpicked
 
-  // A press changes the notice only if it puts the rival in danger.
-  claim @notice == old @notice or @must_give_way(team.rival())
+  // A press never shortens the notice, and lengthens it only if it puts the rival in danger.
+  claim @notice == old @notice or (@notice > old @notice and @must_give_way(team.rival()))
 
   // A press can give right of way away, and can never take it.
   claim if old @right_of_way() != team { @right_of_way() != team }
