@@ -3,8 +3,8 @@
 import ./bus { Bus, Team, top_speed }
 import ./ledge { Ledge, ledge_length, reach, run_up }
 
-// On any ledge and from either end, a driver may press as early or as late in the run-ups as they
-// like.
+// On any ledge and from either end, a driver gets across by pressing at the same point of each
+// run-up, however early or late that is.
 pub proof fn a_bus_can_cross_without_a_snag(ledge: Ledge, team: Team, foresight: Int) {
   require 0 <= foresight <= run_up
   claim dodge_along(ledge, team, foresight).has_arrived()

@@ -36,20 +36,6 @@ proof fn driving_runs_down(bus: Bus, ledge: Ledge) {
   claim if bus.is_racing() {
     driving_left(after_driving(bus, ledge), ledge) < driving_left(bus, ledge)
   }
-
-  snags = after_driving(bus, ledge).snags
-  if snags.size > bus.snags.size {
-    a_snag_leaves_fewer(ledge.obstacles, bus.snags, snags[bus.snags.size])
-  }
-}
-
-proof fn a_snag_leaves_fewer(obstacles: [Obstacle], snags: [Obstacle], hit: Obstacle) {
-  require not snags.has(hit)
-  claim unhit(obstacles, snags + [hit]) <= unhit(obstacles, snags) - Int(obstacles.has(hit))
-
-  if obstacles.size > 0 {
-    a_snag_leaves_fewer(obstacles[..obstacles.size - 1], snags, hit)
-  }
 }
 
 fn after_driving(bus: Bus, ledge: Ledge) -> Bus {

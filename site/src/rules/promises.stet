@@ -92,8 +92,8 @@ fn runs_into(bus: Bus, obstacle: Obstacle) -> Bool {
     and not bus.snags.has(obstacle)
 }
 
-// Rockfalls snag a bus on the front, and knots one on the back. Nothing else costs a bus its fares
-// or its stitch, unless it's unpicked.
+// Rockfalls snag a bus on the front, and knots one on the back. Nothing else in a tick costs a bus
+// its fares or its stitch, unless it's unpicked.
 pub proof fn a_bus_snags_just_when_it_runs_into_something(round: Round, team: Team) {
   spec (was, now) = (round.bus(team), after_a_tick(round).bus(team))
 

@@ -71,6 +71,7 @@ fn Play.timed(self, team: Team) -> Timekeeper {
 
   var keeper = Timekeeper { round: Round(@ledge, @uphill, @waiting), team }
   for move in @moves {
+    // These hold at the start of a round, and no tick or press can upset them.
     invariant keeper.team == team and warning_is_on_time(keeper) and wait_is_on_time(keeper)
 
     keeper = keeper.after(move)
