@@ -168,3 +168,36 @@ test "a driver who loses right of way at the last instant is unpicked 0.6 second
   round.tick()
   expect round.red.is_unpicked
 }
+
+// Both pass under the Pocket's rockfalls. Blue pops up first, and so red flies the gold pennant.
+test "a bus that pops up with right of way, and so loses it, has 0.6 seconds to see that" {
+  gives_way = each(true, false)
+  var round = Leg.pocket.lay_out(12)
+  run_until_gap(edit round, 24_000)
+  for team in Team.all { round.press(team) }
+  run_until_gap(edit round, 10_400)
+  round.press(:blue)
+  run_until_gap(edit round, 3500)
+  expect round.right_of_way() == :red
+
+  round.press(:red)
+  run(edit round, 120)
+  expect round.must_give_way(:red)
+  if gives_way { round.press(:red) }
+  round.tick()
+  expect round.red.is_unpicked == not gives_way
+}
+
+test "a bus that ducks just after its rival did has 0.6 seconds to duck again" {
+  var round = open_road(:red)
+  run_until_gap(edit round, bus_length)
+  round.press(:red)
+  round.tick()
+  expect round.right_of_way() == :blue
+
+  round.press(:blue)
+  run(edit round, 120)
+  expect round.must_give_way(:blue)
+  round.tick()
+  expect round.blue.is_unpicked
+}
