@@ -23,6 +23,16 @@ pub proof fn nobody_is_unpicked_unwarned_or_untouched(play: Play, team: Team) {
   claim are_touching(keeper.round)
 }
 
+// A bus unpicks its rival only after holding right of way for 0.6 seconds. A wait is never
+// lengthened, so that leaves out a rival who gave right of way up during one.
+pub proof fn right_of_way_has_stood_before_it_counts(play: Play, team: Team) {
+  spec keeper = play.timed(team)
+
+  require not keeper.round.bus(team).is_unpicked and keeper.after(:tick).round.bus(team).is_unpicked
+
+  claim keeper.outranked_for >= promised_ticks or keeper.yielded_in_a_wait
+}
+
 pub proof fn a_wait_nose_to_nose_is_short(play: Play, team: Team) {
   claim play.timed(team).stood_for <= promised_ticks
 }
@@ -37,6 +47,10 @@ data Timekeeper {
   pressed_into_it: Bool = false,
   // The ticks in a row for which the buses have touched on the same side, and neither was unpicked.
   stood_for: Size = 0,
+  // The whole ticks for which the rival has had right of way without a break.
+  outranked_for: Size = 0,
+  // Whether the rival got it by a press that was made while the buses stood touching.
+  yielded_in_a_wait: Bool = false,
 }
 
 fn Timekeeper.after(self, move: Move) -> Timekeeper {
@@ -56,6 +70,13 @@ fn Timekeeper.after(self, move: Move) -> Timekeeper {
     }
   }
 
+  if @round.right_of_way() == @team {
+    next.outranked_for = 0
+    next.yielded_in_a_wait = move == :press(@team) and @stood_for > 0
+  } else if move == :tick {
+    next.outranked_for += 1
+  }
+
   next
 }
 
@@ -68,11 +89,13 @@ fn are_touching(round: Round) -> Bool {
 
 fn Play.timed(self, team: Team) -> Timekeeper {
   claim result.team == team and warning_is_on_time(result) and wait_is_on_time(result)
+  claim handover_is_on_time(result)
 
   var keeper = Timekeeper { round: Round(@ledge, @uphill, @waiting), team }
   for move in @moves {
     // These hold at the start of a round, and no tick or press can upset them.
     invariant keeper.team == team and warning_is_on_time(keeper) and wait_is_on_time(keeper)
+    invariant handover_is_on_time(keeper)
 
     keeper = keeper.after(move)
   }
@@ -90,6 +113,14 @@ spec fn warning_is_on_time(keeper: Timekeeper) -> Bool {
   // A press gives no new notice during a wait, so the unwarned bus has to be safe from one.
   if round.is_nose_to_nose { return round.right_of_way() == keeper.team }
   has_time or not round.must_give_way(keeper.team)
+}
+
+spec fn handover_is_on_time(keeper: Timekeeper) -> Bool {
+  (round, owed) = (keeper.round, promised_ticks - keeper.outranked_for)
+  round.right_of_way() == keeper.team
+    or keeper.yielded_in_a_wait
+    or round.notice >= owed
+    or round.gap() >= bus_length + owed * 2 * top_speed
 }
 
 spec fn wait_is_on_time(keeper: Timekeeper) -> Bool {
