@@ -12,7 +12,7 @@ pub type Round {
   pub readonly waiting: List<Passenger>,
   pub readonly red: Bus,
   pub readonly blue: Bus,
-  // A snag or a rival's press can put a bus in danger at the last instant. Nobody is unpicked for
+  // A snag or a press can put a bus in danger at the last instant. Nobody is unpicked for
   // this many more ticks, so that its driver has time to see it.
   pub readonly notice: Size = 0,
   // Whether the buses spent the last tick waiting for the notice to run out.
@@ -59,18 +59,25 @@ pub fn Round.press(edit self, team: Team) {
   claim @bus(team).fares == (old self).bus(team).fares
   claim @bus(team).is_unpicked == (old self).bus(team).is_unpicked
 
-  // A press never shortens the notice, and lengthens it only if it puts the rival in danger.
-  claim @notice == old @notice or (@notice > old @notice and @must_give_way(team.rival()))
+  // A press never shortens the notice, and lengthens it only if it hands over right of way or puts
+  // the rival in danger.
+  claim @notice >= old @notice
+  claim if @notice > old @notice {
+    @right_of_way() != old @right_of_way() or @must_give_way(team.rival())
+  }
 
   // A press can give right of way away, and can never take it.
   claim if old @right_of_way() != team { @right_of_way() != team }
 
+  holder = @right_of_way()
   if team == :red { @red.plunge() } else { @blue.plunge() }
 
-  // A climbing bus keeps right of way through a press if its rival has no stitch either. A wait
-  // that has begun isn't started again, or pressing twice between ticks could hold the race up for
-  // ever.
-  if @must_give_way(team.rival()) and not @is_nose_to_nose { @notice = notice_ticks }
+  // A climbing bus keeps right of way through a press if its rival has no stitch either.
+  is_news = @right_of_way() != holder or @must_give_way(team.rival())
+
+  // A wait that has begun isn't started again, or pressing twice between ticks could hold the race
+  // up for ever.
+  if is_news and not @is_nose_to_nose { @notice = notice_ticks }
 }
 
 // A meeting is settled before anything moves, so it goes by the right of way as it last stood.

@@ -151,11 +151,14 @@ test "a rival who goes away and comes back gives the whole warning again" {
   expect round.blue.is_unpicked
 }
 
-test "a bus that pops up under its rival is unpicked with no wait" {
-  var round = open_road(each(Team.red, Team.blue))
+test "a bus that pops up under its rival gets no wait, unless it had right of way" {
+  (uphill, wait) = each((Team.red, 0), (Team.blue, 120))
+  var round = open_road(uphill)
   round.press(:blue)
   run_until_gap(edit round, 1000)
   round.press(:blue)
+  run(edit round, wait)
+  expect round.blue.is_racing()
   round.tick()
   expect round.blue.is_unpicked
 }
