@@ -56,6 +56,17 @@ test "a driver goes by the side that its rival has left, until its reaction time
   }
 }
 
+test "a driver on the back doesn't pop up in the same instant as a rival who gives way to it" (
+  driver: Driver,
+) {
+  var round = Round(Ledge(), :blue, [])
+  for team in Team.all { round.press(team) }
+  while round.gap() >= bus_length { round.tick() }
+  expect round.must_give_way(:red) and not driver.presses(round, :blue, 1)
+  round.press(:red)
+  expect not driver.presses(round, :blue, 1)
+}
+
 test "every driver holds its line with right of way, and the best one ducks in time without it" (
   driver: Driver,
   uphill: Team,
