@@ -1,7 +1,7 @@
 // Why a race always ends, whatever is pressed. This is proved, and never run.
 import ./bus { Bus, Team, stall_ticks }
 import ./ledge { Ledge, Obstacle, ledge_length }
-import ./promises { after_a_tick }
+import ./promises { after_a_press, after_a_tick }
 import ./round { Round, notice_ticks }
 
 // There's only so much racing left. Every tick uses some up, and no press adds any.
@@ -41,11 +41,5 @@ proof fn driving_runs_down(bus: Bus, ledge: Ledge) {
 fn after_driving(bus: Bus, ledge: Ledge) -> Bus {
   var next = copy bus
   next.drive(ledge)
-  next
-}
-
-fn after_a_press(round: Round, team: Team) -> Round {
-  var next = copy round
-  next.press(team)
   next
 }

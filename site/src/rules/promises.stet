@@ -1,5 +1,6 @@
 // What the game promises its drivers about any tick of any round. These are proved, and never run.
 import ./bus { Bus, Team, bus_length, ticks_a_second }
+import ./driver { Driver }
 import ./ledge { Obstacle, one_stitch, reach }
 import ./passenger { Passenger }
 import ./round { Round }
@@ -7,6 +8,12 @@ import ./round { Round }
 pub fn after_a_tick(round: Round) -> Round {
   var next = copy round
   next.tick()
+  next
+}
+
+pub fn after_a_press(round: Round, team: Team) -> Round {
+  var next = copy round
+  next.press(team)
   next
 }
 
@@ -79,6 +86,17 @@ pub proof fn a_change_of_hands_gives_notice(round: Round, team: Team) {
   }
 
   claim if round.notice > 0 { not gets_unpicked(round, team) }
+}
+
+// Whatever the computer was about to do, its rival's press is too late to change its mind.
+pub proof fn no_driver_answers_a_press_at_once(
+  driver: Driver,
+  round: Round,
+  team: Team,
+  seed: Int,
+) {
+  claim driver.presses(after_a_press(round, team.rival()), team, seed)
+    == driver.presses(round, team, seed)
 }
 
 pub proof fn nobody_boards_on_the_back(round: Round, team: Team) {
