@@ -5,11 +5,11 @@ import ./ledge { Side, reach }
 import ./round { Round }
 
 // A driver cuts each danger by a margin from `closest` to `widest`, where less than 0 is a blunder.
-// The rival sews a stitch of `reaction` before the driver notices that it has changed sides.
+// It takes `reaction` ticks to notice that the rival has pressed.
 pub table Driver | title: Str   | manner: Str | closest: Int | widest: Int | reaction: Int {
-  mabel          | "Aunt Mabel" | "gentle"    | -250         | 2200        | 3000
-  tack           | "Mr Tack"    | "steady"    | -20          | 1300        | 1800
-  bobbin         | "Mme Bobbin" | "ruthless"  | 0            | 450         | 1000
+  mabel          | "Aunt Mabel" | "gentle"    | -250         | 2200        | 121
+  tack           | "Mr Tack"    | "steady"    | -20          | 1300        | 74
+  bobbin         | "Mme Bobbin" | "ruthless"  | 0            | 450         | 42
 }
 
 // Nobody's finger can press twice in less than this much ledge.
@@ -32,12 +32,19 @@ fn Driver.side_for_rival(self, round: Round, team: Team, seed: Int) -> Side? {
 
   // The gap closes at the speed of both buses, so the same nerve needs twice the margin.
   if round.gap() > bus_length + 2 * @margin(seed, 0) { return none }
-  rival = round.bus(team.rival())
-  has_noticed = rival.travelled - (rival.holes.last() else 0) >= @reaction
-  seen_on = if has_noticed { rival.side } else { rival.side.other() }
-  own_side = round.bus(team).side
-  stands_firm = round.right_of_way() == team and (has_noticed or own_side == :front)
-  if stands_firm { own_side } else { seen_on.other() }
+  bus = round.bus(team)
+  (rival_side, rival_stitch) = @side_and_stitch_seen(round, team.rival())
+  stands_firm = bus.stitch > rival_stitch or (bus.stitch == rival_stitch and team == round.uphill)
+  if stands_firm { bus.side } else { rival_side.other() }
+}
+
+// Until it notices a press, the driver believes that the rival has held its line.
+fn Driver.side_and_stitch_seen(self, round: Round, rival: Team) -> (Side, Int) {
+  bus = round.bus(rival)
+  match round.presses.first_where(it => it.team == rival and round.clock - it.tick < @reaction) {
+    some(unnoticed) => (unnoticed.left, bus.travelled - unnoticed.stitch_start)
+    none => (bus.side, bus.stitch)
+  }
 }
 
 fn Driver.side_for_obstacle(self, round: Round, bus: Bus, seed: Int) -> Side? {

@@ -1,9 +1,12 @@
 // One round: two buses on one ledge, and what happens when they meet.
 import ./bus { Bus, Team, bus_length, ticks_a_second }
-import ./ledge { Ledge }
+import ./ledge { Ledge, Side }
 import ./passenger { Passenger }
 
 pub const notice_ticks = ticks_a_second * 6 / 10
+
+// When a button was pressed, the side that its bus left, and where the stitch that it ended began.
+pub data Press { team: Team, tick: Int, left: Side, stitch_start: Int }
 
 pub type Round {
   pub readonly ledge: Ledge,
@@ -17,6 +20,9 @@ pub type Round {
   pub readonly notice: Size = 0,
   // Whether the buses spent the last tick waiting for the notice to run out.
   pub readonly is_nose_to_nose: Bool = false,
+  // The ticks and the presses so far, by which the computer's drivers time themselves.
+  pub readonly clock: Int = 0,
+  pub readonly presses: List<Press> = [],
 }
   claim @red.team == :red and @blue.team == :blue
   claim not (@red.is_unpicked and @blue.is_unpicked)
@@ -69,6 +75,14 @@ pub fn Round.press(edit self, team: Team) {
   // A press can give right of way away, and can never take it.
   claim if old @right_of_way() != team { @right_of_way() != team }
 
+  bus = @bus(team)
+  @presses.push(Press {
+    team,
+    tick: @clock,
+    left: bus.side,
+    stitch_start: bus.travelled - bus.stitch,
+  })
+
   holder = @right_of_way()
   if team == :red { @red.plunge() } else { @blue.plunge() }
 
@@ -82,6 +96,7 @@ pub fn Round.press(edit self, team: Team) {
 
 // A meeting is settled before anything moves, so it goes by the right of way as it last stood.
 pub fn Round.tick(edit self) {
+  @clock += 1
   holder = @right_of_way()
   is_meeting = @gap() < bus_length and @must_give_way(holder.rival())
   @is_nose_to_nose = is_meeting and @notice > 0
