@@ -1,5 +1,5 @@
 import ./course { Leg }
-import ./ledge { Ledge }
+import ./ledge { Hazard, Ledge }
 
 // With no red driver, nobody presses red's button.
 fn race(leg: Leg, red: Driver?, blue: Driver, seed: Int) -> Round {
@@ -115,4 +115,41 @@ test "a snagged driver ducks during a wait, if it's quick enough to notice" {
   }
 
   expect not round.blue.is_unpicked
+}
+
+type Gap = Int where 0 <= it <= 12_000
+type Pause = Int where 0 <= it <= 40
+
+// Anything is pressed as the buses close in, perhaps among obstacles, and the driver takes over.
+test "the two quicker drivers never stand nose to nose for 0.4 seconds when they must give way" (
+  hazard: Hazard?,
+  uphill: Team,
+  gap: Gap,
+  presses: List<(Team, Pause)>,
+  seed: Int,
+) {
+  var ledge = Ledge()
+  if hazard is some(nearest) { expect ledge.add_pair(24_400, nearest) }
+  var scramble = Round(ledge, uphill, [])
+  while scramble.may_yet_meet() and scramble.gap() > gap + bus_length { scramble.tick() }
+  for (team, pause) in presses {
+    scramble.press(team)
+    for _ in 0..pause { scramble.tick() }
+  }
+
+  for driver in [Driver.tack, Driver.bobbin] {
+    for team in Team.all { expect longest_wait(scramble, driver, team, seed) < 80 }
+  }
+}
+
+fn longest_wait(take round: Round, driver: Driver, team: Team, seed: Int) -> Int {
+  var waited = 0, longest = 0
+  while round.may_yet_meet() {
+    if driver.presses(round, team, seed) { round.press(team) }
+    round.tick()
+    waited = if round.is_nose_to_nose and round.must_give_way(team) { waited + 1 } else { 0 }
+    longest = max(longest, waited)
+  }
+
+  longest
 }
