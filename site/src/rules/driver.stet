@@ -1,6 +1,6 @@
 // The computer's drivers. They see only what a person could, and have the same one button.
 import random
-import ./bus { Bus, Team, bus_length }
+import ./bus { Bus, Team, bus_length, ticks_a_second }
 import ./ledge { Side, reach }
 import ./round { Round }
 
@@ -12,13 +12,15 @@ pub table Driver | title: Str   | manner: Str | closest: Int | widest: Int | rea
   bobbin         | "Mme Bobbin" | "ruthless"  | 0            | 450         | 42
 }
 
-// Nobody's finger can press twice in less than this much ledge.
-const shortest_stitch = 600
+// Nobody's finger can press twice in fewer ticks than this.
+const finger_ticks = ticks_a_second / 8
 
 // The seed decides how well the driver judges each danger in this round.
 pub fn Driver.presses(self, round: Round, team: Team, seed: Int) -> Bool {
   bus = round.bus(team)
-  bus.is_racing() and bus.stitch >= shortest_stitch and @wanted_side(round, team, seed) != bus.side
+  has_just_pressed =
+    round.presses.any(it => it.team == team and round.clock - it.tick < finger_ticks)
+  bus.is_racing() and not has_just_pressed and @wanted_side(round, team, seed) != bus.side
 }
 
 // The passengers are on the front, so that's the place to be when nothing threatens.
@@ -31,7 +33,8 @@ fn Driver.side_for_rival(self, round: Round, team: Team, seed: Int) -> Side? {
   if not round.may_yet_meet() { return none }
 
   // The gap closes at the speed of both buses, so the same nerve needs twice the margin.
-  if round.gap() > bus_length + 2 * @margin(seed, 0) { return none }
+  is_close = round.gap() <= bus_length + 2 * @margin(seed, 0)
+  if not (is_close or round.is_nose_to_nose) { return none }
   bus = round.bus(team)
   (rival_side, rival_stitch) = @side_and_stitch_seen(round, team.rival())
   stands_firm = bus.stitch > rival_stitch or (bus.stitch == rival_stitch and team == round.uphill)
