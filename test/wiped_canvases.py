@@ -112,6 +112,11 @@ def expect_picture_back(tab, moment):
 
 
 with open_menu() as tab:
+    expect_picture_back(tab, "the menu")
     tab.run("click('Race a friend'); runFrames(40, 100)")
+    expect_picture_back(tab, "a race")
     tab.run("click('Pause')")
     expect_picture_back(tab, "a paused race")
+    tab.run("document.querySelector('dialog button').click(); runFrames(900, 100)")
+    assert tab.run("document.body.innerText.includes('Save the sampler')")
+    expect_picture_back(tab, "the finished sampler")
