@@ -21,12 +21,17 @@ HTMLCanvasElement.prototype.getContext = function (...options) {
   return getContext.apply(this, options);
 };
 
-function wipe() {
-  for (const canvas of [...canvases]) {
-    canvas.dispatchEvent(new Event("contextlost"));
-    canvas.getContext("2d").reset();
-    canvas.dispatchEvent(new Event("contextrestored"));
-  }
+let isLost = false;
+CanvasRenderingContext2D.prototype.isContextLost = () => isLost;
+
+async function wipe() {
+  const tell = name => canvases.forEach(canvas => canvas.dispatchEvent(new Event(name)));
+  isLost = true;
+  for (const canvas of canvases) canvas.getContext("2d").reset();
+  tell("contextlost");
+  await runFrames(3, 100);
+  isLost = false;
+  tell("contextrestored");
 }
 
 const settle = () => new Promise(done => setTimeout(done));
@@ -106,7 +111,7 @@ def open_menu():
 def expect_picture_back(tab, moment):
     tab.run("runFrames(2, 0)")
     before = tab.run("picture()")
-    assert tab.run("wipe(); picture()") != before, f"there was no picture of {moment}"
+    assert tab.run("wipe().then(picture)") != before, f"there was no picture of {moment}"
     tab.run("runFrames(2, 0)")
     assert tab.run("picture()") == before, f"the picture of {moment} didn't come back"
 

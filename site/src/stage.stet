@@ -2,6 +2,7 @@
 import browser
 import ./art/camera { Shot }
 import ./art/layout { cloth_width }
+import ./art/needle { Pen }
 import ./art/point { Point }
 import ./art/scene { Scene }
 import ./art/workbox { Workbox }
@@ -34,20 +35,33 @@ fn run(canvas: HTMLCanvasElement) {
   var workbox = Workbox(detail_needed())
   var shown = Frame { scene: Scene(wanted_shot()), contest: game.contest, size: Point(0.0, 0.0) }
   var last_time = await Window.next_frame()
+  mark(pen)
   loop {
     now = await Window.next_frame()
     ms = if game.is_paused { 0.0 } else { min(now - last_time, longest_frame_ms) }
     last_time = now
+
+    // When the browser's graphics are reset, the race waits. Every canvas is then blank, the
+    // workbox's patches included. (Not every browser can be asked.)
+    if (pen.is_context_lost() catch _ { false }) { continue }
+    was_wiped = not is_marked(pen)
+
     game.advance(ms)
     frame = Frame { scene: next_scene(shown, ms), contest: game.contest, size: fit_pixels(canvas) }
 
     // A paused race or a finished sampler isn't drawn over and over.
-    if frame == shown { continue }
-    if workbox.detail != detail_needed() { workbox = Workbox(detail_needed()) }
+    if frame == shown and not was_wiped { continue }
+    if was_wiped or workbox.detail != detail_needed() { workbox = Workbox(detail_needed()) }
     frame.scene.draw(pen, workbox, frame.contest, frame.size)
+    mark(pen)
     shown = frame
   }
 }
+
+// Wiping a canvas also resets its pen, so a setting that isn't the default shows that it's intact.
+fn mark(pen: Pen) { pen.line_cap = :round }
+
+fn is_marked(pen: Pen) -> Bool { pen.line_cap == :round }
 
 // Catches up with all that has happened since a frame was shown, and plays its sounds.
 fn next_scene(shown: Frame, ms: F64) -> Scene {
