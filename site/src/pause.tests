@@ -45,3 +45,12 @@ test "starting again keeps the rival, and drops the fares" {
   wait(3s)
   expect figures(tab, "blue")[0] != "0.0"
 }
+
+test "a race stays paused while Escape is held down" {
+  tab = open_game()
+  wait(3s)
+  tab.key_down("escape")
+  tab.key_repeat("escape")
+  tab.key_up("escape")
+  expect tab.is_visible(role(:dialog))
+}
