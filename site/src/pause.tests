@@ -46,11 +46,15 @@ test "starting again keeps the rival, and drops the fares" {
   expect figures(tab, "blue")[0] != "0.0"
 }
 
-test "a race stays paused while Escape is held down" {
+test "a race stays paused until a key is pressed afresh, whichever was held as it paused" {
+  key = each("escape", "enter", "space")
   tab = open_game()
   wait(3s)
-  tab.key_down("escape")
-  tab.key_repeat("escape")
-  tab.key_up("escape")
+  tab.key_down(key)
+  if key != "escape" { tab.click("Pause") }
+  for _ in 0..3 { tab.key_repeat(key) }
+  tab.key_up(key)
   expect tab.is_visible(role(:dialog))
+  tab.press(key)
+  expect not tab.is_visible(role(:dialog))
 }
