@@ -13,10 +13,13 @@ import ./stage { Stage }
 claim before game.advance(ms) { ms <= 100.0 or ms.is_nan() }
 
 // A key is known by its letter or by its place, so Caps Lock or another alphabet doesn't jam it.
+fn key_name(event: KeyEvent) -> Text {
+  if event.key.size == 1 { event.key.lower_ascii() } else { event.code }
+}
+
 fn hear_key(event: KeyEvent) {
   if game.screen != :race or event.ctrl or event.meta or event.alt { return }
-  key = if event.key.size == 1 { event.key.lower_ascii() } else { event.code }
-  match key {
+  match key_name(event) {
     "a" | "KeyA" | " " => if not event.repeat { game.press(:red) }
     "l" | "KeyL" => if not event.repeat { game.press(:blue) }
     "Escape" => if not event.repeat { game.pause() }

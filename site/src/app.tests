@@ -47,3 +47,7 @@ test "each match has a new layout, unless the address names one" {
   first = queue_after_starting_again(tab)
   expect (queue_after_starting_again(tab) == first) == is_named
 }
+
+test "Escape is known on a keyboard that swaps it with Caps Lock" {
+  expect key_name(KeyEvent { key: "Escape", code: "CapsLock" }) == "Escape"
+}
