@@ -14,6 +14,7 @@ claim before game.advance(ms) { ms <= 100.0 or ms.is_nan() }
 
 // A key is known by its letter or by its place, so Caps Lock or another alphabet doesn't jam it.
 fn key_name(event: KeyEvent) -> Text {
+  if event.key == "Escape" { return event.key }
   if event.key.size == 1 { event.key.lower_ascii() } else { event.code }
 }
 
