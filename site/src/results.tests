@@ -70,3 +70,25 @@ test "a whole match ends in a sampler and a scorecard, and then another can begi
   tab.click("Race again")
   expect tab.texts(css("h2")) == ["Goat Meadow 1 of 6"] and figures(tab, "red") == ["0.0", "0", "0"]
 }
+
+// Stops in the first frame that shows the sampler.
+fn just_finished(width: Int, height: Int) -> BrowserTab {
+  tab = open_game(rival: "Mme Bobbin")
+  tab.resize(width, height)
+  wait(80s)
+  expect not tab.is_visible("Race again")
+  while not tab.is_visible("Race again") { wait(100ms) }
+  tab
+}
+
+fn tap_at(tab: BrowserTab, x: Int, y: Int) {
+  tab.finger_down(css("main"), F64(x), F64(y))
+  tab.finger_up()
+}
+
+test "a last tap on a phone's cloth doesn't sweep the sampler away" {
+  set_time_limit(5m)
+  tab = just_finished(640, 360)
+  tap_at(tab, 520, 125)
+  expect tab.is_visible("Save the sampler")
+}
