@@ -71,24 +71,27 @@ test "a whole match ends in a sampler and a scorecard, and then another can begi
   expect tab.texts(css("h2")) == ["Goat Meadow 1 of 6"] and figures(tab, "red") == ["0.0", "0", "0"]
 }
 
-// Stops in the first frame that shows the sampler.
-fn just_finished(width: Int, height: Int) -> BrowserTab {
+// Where the results' buttons appear, there was a cloth to tap only a frame before.
+test "a second of late taps and keys doesn't sweep the sampler away, wherever they land" {
+  set_time_limit(5m)
   tab = open_game(rival: "Mme Bobbin")
-  tab.resize(width, height)
+  tab.resize(640, 360)
   wait(80s)
   expect not tab.is_visible("Race again")
   while not tab.is_visible("Race again") { wait(100ms) }
-  tab
-}
 
-fn tap_at(tab: BrowserTab, x: Int, y: Int) {
-  tab.finger_down(css("main"), F64(x), F64(y))
-  tab.finger_up()
-}
+  for _ in 0..3 {
+    for button in tab.bounding_boxes(css(".results button")) {
+      tab.finger_down(css("main"), button.x + button.width / 2.0, button.y + button.height / 2.0)
+      tab.finger_up()
+      expect tab.is_visible("Save the sampler")
+    }
 
-test "a last tap on a phone's cloth doesn't sweep the sampler away" {
-  set_time_limit(5m)
-  tab = just_finished(640, 360)
-  tap_at(tab, 520, 125)
-  expect tab.is_visible("Save the sampler")
+    wait(500ms)
+  }
+
+  wait(500ms)
+  for key in ["space", "enter", "a", "l"] { tab.press(key) }
+  tab.tap("Change rival")
+  expect tab.is_visible("Choose your rival")
 }
