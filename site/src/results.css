@@ -25,6 +25,7 @@ p { margin: 0; font-size: 0.9rem }
 
 .choices { display: flex; flex-wrap: wrap; gap: 0.5rem }
 .choices :global(.patch) { flex: 1 1 8rem }
+.choices .patch:disabled { opacity: 0.45 }
 
 @media (orientation: landscape) {
   .results { max-height: none; box-shadow: none }

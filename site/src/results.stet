@@ -5,13 +5,25 @@ import ./game
 import ./keepsake { SaveButton }
 
 pub view Results() {
+  // The buttons appear where the cloth was, and a last tap on that mustn't sweep the sampler away.
+  var has_just_ended = true
+
+  task settle {
+    await sleep(2s)
+    @has_just_ended = false
+  }
+
   <section class="results tray">
     // No button takes the focus, or a last press of Space would sweep the sampler away.
     <h2 tabindex="-1" autofocus>{commentary.verdict(game.contest)}</h2>
     <Scorecard/>
     <div class="choices">
-      <button class="patch" on.click={game.rematch()}>"Race again"</button>
-      <button class="patch" on.click={game.leave()}>"Change rival"</button>
+      <button class="patch" disabled={@has_just_ended} on.click={game.rematch()}>
+        "Race again"
+      </button>
+      <button class="patch" disabled={@has_just_ended} on.click={game.leave()}>
+        "Change rival"
+      </button>
       <SaveButton/>
     </div>
     <p>

@@ -67,6 +67,7 @@ test "a whole match ends in a sampler and a scorecard, and then another can begi
   expect saved.body.size > 1_000_000
   expect saved.body.be32(16) == 2160 and saved.body.be32(20) == 2940
 
+  wait(2s)
   tab.click("Race again")
   expect tab.texts(css("h2")) == ["Goat Meadow 1 of 6"] and figures(tab, "red") == ["0.0", "0", "0"]
 }
