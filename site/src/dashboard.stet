@@ -12,7 +12,7 @@ pub view Dashboard() {
       <h2>
         "{game.contest.leg().title} " <small>"{game.contest.index + 1} of {Leg.all.size}"</small>
       </h2>
-      <p role="status">{commentary.remark(game.contest)}</p>
+      <p role="status"><span>{commentary.remark(game.contest)}</span></p>
     </div>
     <Cab team={:blue}/>
   </section>

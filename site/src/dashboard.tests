@@ -96,3 +96,11 @@ test "when blue ducks in time, both buses score" {
   wait(5s)
   expect tab.texts(role(:status)) == ["Red delivers 10 fares, and Blue 4."]
 }
+
+test "the commentary fits a phone on its side" {
+  tab = open_game()
+  tab.resize(640, 360)
+  wait(2400ms)
+  words = tab.bounding_box(css(".commentary span"))
+  expect words.y + words.height <= 360.0
+}
