@@ -1,4 +1,4 @@
-import test_tabs { css, role, wait }
+import test_tabs { BrowserTab, css, role, wait }
 import ./playing { buttons, figures, open_game }
 
 with test_tabs
@@ -97,10 +97,33 @@ test "when blue ducks in time, both buses score" {
   expect tab.texts(role(:status)) == ["Red delivers 10 fares, and Blue 4."]
 }
 
-test "the commentary fits a phone on its side" {
-  tab = open_game()
-  tab.resize(640, 360)
-  wait(2400ms)
+const small_screens = [(320, 568), (568, 320), (640, 360), (744, 1133), (812, 375), (1100, 600)]
+
+fn expect_fit(tab: BrowserTab, height: Int) {
+  expect not tab.overflows_horizontally(css("html, .tray, .tray div"))
+  if tab.is_visible("Race again") { return }
   words = tab.bounding_box(css(".commentary span"))
-  expect words.y + words.height <= 360.0
+  expect words.y + words.height <= F64(height)
+  expect not tab.bounding_boxes(css("canvas, .cab")).any(box => box.overlaps(words))
+}
+
+test "all that a match says fits a small screen, upright or on its side" {
+  set_time_limit(10m)
+  tab = open_game(rival: "Mme Bobbin")
+  var said = Set<List<Text>>()
+
+  // There's no commentary beside the scorecard, which comes last.
+  while not said.has([]) {
+    wait(500ms)
+    remark = tab.texts(css(".commentary span"))
+    if said.has(remark) { continue }
+    said.add(remark)
+    for (width, height) in small_screens {
+      tab.resize(width, height)
+      expect_fit(tab, height)
+    }
+
+    // A small picture is quicker to draw.
+    tab.resize(480, 320)
+  }
 }
