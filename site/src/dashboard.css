@@ -51,6 +51,13 @@ dd :global(svg) { width: 0.7em; height: 0.7em; margin-right: 0.15em; vertical-al
   h2, dd { font-size: 1.05rem }
 }
 
+@media (max-width: 50rem) and (orientation: landscape) {
+  .dashboard { grid-template: "commentary commentary" 2.1rem "red blue" 3.4rem / 1fr 1fr; row-gap: 0 }
+  .commentary { display: flex; align-items: center; justify-content: space-between; gap: 1rem }
+  .commentary h2 { flex: none; margin: 0 }
+  .commentary p { height: auto }
+}
+
 @media (max-width: 46rem) and (orientation: portrait) {
   .dashboard { grid-template: "commentary commentary" 4.2rem "red blue" 9rem / 1fr 1fr; font-size: 0.95rem }
   .cab { flex-direction: column-reverse }

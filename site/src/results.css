@@ -16,9 +16,10 @@ p { margin: 0; font-size: 0.9rem }
 
 .results :global(:is(th, td)) {
   height: auto;
-  padding-block: 0.35rem;
+  padding: 0.35rem;
   border-bottom: 1px dashed rgb(243 234 215 / 0.35);
   font-variant-numeric: lining-nums;
+  white-space: normal;
 }
 
 .results :global(th) { color: var(--gold); font-style: italic }
