@@ -30,3 +30,17 @@ test "only a late duck is a close shave" {
   early = first_round(9000)
   expect early.has(:plunged(:blue, :back)) and not early.has(:ducked_late(:blue))
 }
+
+// In pattern 0 the far rockfall reaches to 45,719, and a passenger waits for red at 46,300.
+test "a passenger who boards in the instant of a snag is told too" {
+  var before = Contest(0, Seats {})
+  for distance in [40_000, 45_400] {
+    while before.round().red.travelled < distance { before.tick() }
+    before.press(:red)
+  }
+
+  var after = copy before
+  after.tick()
+  expect after.round().red.fares == before.round().red.fares - 2
+  expect between(before, after) == [:boarded(:red, 1), :snagged(:red, 3)]
+}
