@@ -44,3 +44,34 @@ test "a passenger who boards in the instant of a snag is told too" {
   expect after.round().red.fares == before.round().red.fares - 2
   expect between(before, after) == [:boarded(:red, 1), :snagged(:red, 3)]
 }
+
+fn fares_told(cue: Cue, team: Team) -> Int {
+  match cue {
+    :boarded(whose, fares) if whose == team => fares
+    :snagged(whose, lost) | :unpicked(whose, lost) if whose == team => -lost
+    else => 0
+  }
+}
+
+type FrameTicks = Int where 1 <= it <= 20
+type Haste = Int where 0 <= it <= 2000
+
+// The driver dives for each rockfall and pops up after it, doing both too soon by `haste`.
+test "the gains and losses that are told add up to the fares aboard" (
+  seed: u32,
+  frame_ticks: FrameTicks,
+  team: Team,
+  haste: Haste,
+) {
+  var contest = Contest(seed, Seats {})
+  while contest.phase != :over {
+    before = copy contest
+    bus = before.round().bus(team)
+    is_clear = before.round().ledge.is_clear(team.place_after(bus.travelled + haste), :front)
+    if is_clear != (bus.side == :front) { contest.press(team) }
+    for _ in 0..frame_ticks { contest.tick() }
+
+    told = between(before, contest).sum(cue => fares_told(cue, team))
+    expect bus.fares + told == contest.rounds[before.index].bus(team).fares
+  }
+}
