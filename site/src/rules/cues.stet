@@ -40,8 +40,11 @@ fn of_bus(before: Round, after: Round, team: Team) -> List<Cue> {
     cues.push(:ducked_late(team))
   }
 
-  if now.fares > was.fares { cues.push(:boarded(team, now.fares - was.fares)) }
-  if now.snags.size > was.snags.size { cues.push(:snagged(team, min(was.fares, fares_spilled))) }
+  has_snagged = now.snags.size > was.snags.size
+  spilled = if has_snagged { min(was.fares, fares_spilled) } else { 0 }
+  taken = now.fares - was.fares + spilled
+  if taken > 0 { cues.push(:boarded(team, taken)) }
+  if has_snagged { cues.push(:snagged(team, spilled)) }
   if hoots(after, team) and not hoots(before, team) { cues.push(:hooted(team)) }
   if now.has_arrived() and not was.has_arrived() { cues.push(:arrived(team)) }
   cues
