@@ -46,6 +46,9 @@ pub type Bus {
   claim 0 <= @stitch <= @travelled <= ledge_length
   claim @fares >= 0 and 0 <= @stall <= stall_ticks
   claim if @is_unpicked { @fares == 0 }
+  // The thread is drawn from the holes and the breaks, and a driver judges the rival by it.
+  claim @stitch == @travelled - max(@holes.last() else 0, @breaks.last() else 0)
+  claim (@side == :front) == (@holes.size % 2 == 0)
 
 pub fn Bus.new(team: Team) -> Bus { Bus { team } }
 
