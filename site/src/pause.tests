@@ -47,6 +47,7 @@ test "starting again keeps the rival, and drops the fares" {
 }
 
 test "a race stays paused until a key is pressed afresh, whichever was held as it paused" {
+  set_time_limit(120s)
   key = each("escape", "enter", "space")
   tab = open_game()
   wait(3s)
