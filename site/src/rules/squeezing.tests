@@ -1,0 +1,65 @@
+// Whole races in pattern 12, in which the buses meet at an obstacle.
+import ./bus { Team }
+import ./contest { Contest, Seats, delivered }
+import ./course { Leg }
+
+// Each driver presses as soon as their bus has travelled each of these distances.
+pub data Race { leg: Leg = :summit, red: List<Int>, blue: List<Int> }
+
+// On Needle's Eye, this driver makes no mistake, and reaches the rockfall at 32,500 on the front.
+pub const faultless: List<Int> = [2500, 8500, 18_000, 24_000, 47_000, 53_500]
+
+// This one snags twice early on, and so is still passing under the other at that rockfall.
+pub const laggard: List<Int> = [8500, 38_000, 47_000, 53_500]
+
+// The match after every tick of the race.
+pub fn Race.moments(self) -> List<Contest> {
+  var contest = Contest(12, Seats {}, first_leg: @leg), moments = List<Contest>()
+  while not contest.round().is_over() {
+    for (team, presses) in [(Team.red, @red), (Team.blue, @blue)] {
+      bus = contest.round().bus(team)
+      if presses.get(bus.holes.size) is some(due) and bus.travelled >= due { contest.press(team) }
+    }
+
+    contest.tick()
+    moments.push(contest)
+  }
+
+  moments
+}
+
+fn Race.deliveries(self) -> (Int, Int) {
+  end = @moments().last() else panic("a race takes time")
+  (delivered(end.round(), :red), delivered(end.round(), :blue))
+}
+
+test "a bus squeezes by a rockfall as its rival passes under it, and goes on when they part" {
+  expect Race { red: faultless, blue: laggard }.deliveries() == (18, 2)
+  expect Race { red: laggard, blue: faultless }.deliveries() == (2, 18)
+}
+
+test "a bus that dives onto its rival to miss the rockfall is unpicked at once" {
+  race = Race { red: (faultless + [32_000]).sorted(), blue: laggard }
+  dive = race.moments().first_where(it => it.round().red.holes.size == 5) else panic("no dive")
+  expect dive.round().red.is_unpicked
+  expect race.deliveries() == (0, 2)
+}
+
+test "a bus squeezes by a rockfall just after it has unpicked its rival" {
+  expect Race { red: faultless, blue: [8500, 16_500] }.deliveries() == (18, 0)
+}
+
+test "a bus snags on the rockfall if its rival is long past" {
+  prompt: List<Int> = [2500, 8500, 18_000, 38_000, 47_000, 53_500]
+  expect Race { red: faultless, blue: prompt }.deliveries() == (15, 4)
+}
+
+test "a bus squeezes by a knot with its rival right overhead" {
+  race = Race {
+    leg: :tangle,
+    red: [10_000, 16_000, 28_000, 46_000],
+    blue: [2000, 8000, 40_000, 46_000],
+  }
+
+  expect race.deliveries() == (11, 7)
+}
