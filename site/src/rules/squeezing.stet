@@ -1,0 +1,105 @@
+// Why a driver never has to choose between a snag and being unpicked. This covers a whole round,
+// whatever is pressed and whenever. It's proved, and never run.
+import ./bus { Bus, Team, ticks_a_second }
+import ./ledge { Obstacle, ledge_length, one_stitch, reach }
+import ./promises { after_a_tick }
+import ./round { Round }
+import ./warnings { Move, Play }
+
+// These are the README's figures. They aren't taken from round.stet, which they're here to check.
+const promised_gap = one_stitch * 72 / 10
+const promised_ticks = ticks_a_second / 4
+
+// Near its rival, a bus that keeps to the other side of the cloth comes to no harm, whatever's
+// there.
+pub proof fn keeping_out_of_the_way_is_safe(round: Round, team: Team) {
+  require are_close(round) and round.red.side != round.blue.side
+  claim is_unharmed(round.bus(team), after_a_tick(round).bus(team))
+}
+
+// Rockfalls snag a bus on the front, and knots one on the back, unless it's close to its rival or
+// has run into that one before. Nothing else in a tick holds it up or costs it anything, apart from
+// a stall that has begun, a wait nose to nose, and being unpicked.
+pub proof fn a_bus_snags_just_when_it_had_room_to_dodge(play: Play, team: Team) {
+  spec onlooker = watch(play, team)
+  spec next = after_a_tick(onlooker.round)
+  spec (was, now) = (onlooker.round.bus(team), next.bus(team))
+
+  require was.is_racing() and not now.is_unpicked and not next.is_nose_to_nose
+
+  claim if onlooker.next_met() is not none and not onlooker.is_close() {
+    now.stall > 0 and now.stitch == 0 and now.travelled == was.travelled
+  } else {
+    step = if was.stall > 0 { 0 } else { min(was.speed(), ledge_length - was.travelled) }
+    is_unharmed(was, now) and now.travelled == was.travelled + step
+  }
+}
+
+spec fn is_unharmed(was: Bus, now: Bus) -> Bool {
+  not now.is_unpicked
+    and now.snags == was.snags
+    and now.fares >= was.fares
+    and now.stitch - was.stitch == now.travelled - was.travelled
+    and now.stall == max(was.stall - 1, 0)
+}
+
+fn are_close(round: Round) -> Bool {
+  round.red.is_racing()
+    and round.blue.is_racing()
+    and (round.red.place() - round.blue.place()).abs() < promised_gap
+}
+
+// Someone who follows one team's bus, and goes by what they've seen and not by what it remembers.
+data Onlooker {
+  round: Round,
+  team: Team,
+  // All that the bus has run into, whether it snagged or squeezed by.
+  met: List<Obstacle> = [],
+  // The ticks since the one in which the rival was unpicked.
+  alone_for: Size = 0,
+}
+
+fn Onlooker.is_close(self) -> Bool {
+  are_close(@round) or (@round.bus(@team.rival()).is_unpicked and @alone_for < promised_ticks)
+}
+
+// What the bus will run into in the next tick, and hasn't before.
+fn Onlooker.next_met(self) -> Obstacle? {
+  (bus, next) = (@round.bus(@team), after_a_tick(@round))
+  if not bus.is_racing() or bus.stall > 0 { return none }
+  if next.is_nose_to_nose or next.bus(@team).is_unpicked { return none }
+  @round.ledge.obstacles.first_where(obstacle => {
+    (obstacle.hazard == :rockfall) == (bus.side == :front)
+      and (obstacle.at - bus.place()).abs() < reach
+      and not @met.has(obstacle)
+  })
+}
+
+fn Onlooker.see(edit self, move: Move) {
+  match move {
+    :press(team) => @round.press(team)
+    :tick => {
+      if @next_met() is some(obstacle) { @met.push(obstacle) }
+      if @round.bus(@team.rival()).is_unpicked { @alone_for += 1 }
+      @round.tick()
+    }
+  }
+}
+
+fn watch(play: Play, team: Team) -> Onlooker {
+  claim result.team == team and agrees_with_round(result)
+
+  var onlooker = Onlooker { round: Round(play.ledge, play.uphill, play.waiting), team }
+  for move in play.moves {
+    invariant onlooker.team == team and agrees_with_round(onlooker)
+
+    onlooker.see(move)
+  }
+
+  onlooker
+}
+
+spec fn agrees_with_round(onlooker: Onlooker) -> Bool {
+  bus = onlooker.round.bus(onlooker.team)
+  every obstacle: Obstacle { onlooker.met.has(obstacle) == bus.snags.has(obstacle) }
+}
