@@ -1,4 +1,4 @@
-// One bus: how it drives, dives and snags. Time passes in ticks.
+// One bus: how it drives, dives, snags and squeezes by. Time passes in ticks.
 import ./ledge { Ledge, Obstacle, Side, ledge_length, one_stitch, run_up }
 
 pub const ticks_a_second = 200
@@ -42,6 +42,8 @@ pub type Bus {
   // What it has snagged on, and how far it had travelled each time.
   pub readonly snags: List<Obstacle> = [],
   pub readonly breaks: List<Int> = [],
+  // What it has squeezed by.
+  pub readonly squeezes: List<Obstacle> = [],
 }
   claim 0 <= @stitch <= @travelled <= ledge_length
   claim @fares >= 0 and 0 <= @stall <= stall_ticks
@@ -74,13 +76,14 @@ pub fn Bus.plunge(edit self) {
   @holes.push(@travelled)
 }
 
-// Drives on for one tick. An obstacle holds a bus up just once, and then it scrapes past.
-pub fn Bus.drive(edit self, ledge: Ledge) {
+// Drives on for one tick. An obstacle holds a bus up just once, and then it scrapes past. A bus
+// that meets one while it's close to its rival squeezes by, and is never held up by that one.
+pub fn Bus.drive(edit self, ledge: Ledge, is_close: Bool = false) {
   claim 0 <= @travelled - old @travelled <= top_speed
   claim @team == old @team and @side == old @side and @is_unpicked == old @is_unpicked
 
-  // A bus whose way is clear loses nothing, and its stitch grows by just as much as it moves.
-  claim if ledge.is_clear(old @place(), @side) {
+  // A bus that's close, or whose way is clear, loses nothing. Its stitch grows as much as it moves.
+  claim if is_close or ledge.is_clear(old @place(), @side) {
     @fares == old @fares
       and @stitch - old @stitch == @travelled - old @travelled
       and @stall <= old @stall
@@ -92,18 +95,28 @@ pub fn Bus.drive(edit self, ledge: Ledge) {
   if not @is_racing() { return }
   if @stall > 0 {
     @stall -= 1
-  } else if @obstacle_hit(ledge) is some(obstacle) {
-    @snag_on(obstacle)
-  } else {
-    step = min(@speed(), ledge_length - @travelled)
-    @travelled += step
-    @stitch += step
+    return
   }
+
+  if @obstacle_hit(ledge) is some(obstacle) {
+    if not is_close {
+      @snag_on(obstacle)
+      return
+    }
+
+    @squeezes.push(obstacle)
+  }
+
+  step = min(@speed(), ledge_length - @travelled)
+  @travelled += step
+  @stitch += step
 }
 
 fn Bus.obstacle_hit(self, ledge: Ledge) -> Obstacle? {
-  ledge.obstacles.first_where(it => it.is_in_the_way(@place(), @side) and not @snags.has(it))
+  ledge.obstacles.first_where(it => it.is_in_the_way(@place(), @side) and not @has_met(it))
 }
+
+fn Bus.has_met(self, obstacle: Obstacle) -> Bool { @snags.has(obstacle) or @squeezes.has(obstacle) }
 
 fn Bus.snag_on(edit self, obstacle: Obstacle) {
   @snags.push(obstacle)

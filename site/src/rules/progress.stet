@@ -34,12 +34,14 @@ spec fn unhit(obstacles: [Obstacle], snags: [Obstacle]) -> Int {
 
 proof fn driving_runs_down(bus: Bus, ledge: Ledge) {
   claim if bus.is_racing() {
-    driving_left(after_driving(bus, ledge), ledge) < driving_left(bus, ledge)
+    every is_close: Bool {
+      driving_left(after_driving(bus, ledge, is_close), ledge) < driving_left(bus, ledge)
+    }
   }
 }
 
-fn after_driving(bus: Bus, ledge: Ledge) -> Bus {
+fn after_driving(bus: Bus, ledge: Ledge, is_close: Bool) -> Bus {
   var next = copy bus
-  next.drive(ledge)
+  next.drive(ledge, is_close: is_close)
   next
 }

@@ -1,7 +1,7 @@
 // What the game promises its drivers about any tick of any round. These are proved, and never run.
 import ./bus { Bus, Team, bus_length, ticks_a_second }
 import ./driver { Driver }
-import ./ledge { Obstacle, one_stitch, reach }
+import ./ledge { one_stitch }
 import ./passenger { Passenger }
 import ./round { Round }
 
@@ -72,7 +72,7 @@ pub proof fn buses_touch_before_they_cross(round: Round) {
 // A driver who has right of way keeps it until they press their button, snag or arrive.
 pub proof fn right_of_way_never_slips_away(round: Round, holder: Team) {
   require holder == round.right_of_way() and round.bus(holder).stall == 0
-  require round.ledge.is_clear(round.bus(holder).place(), round.bus(holder).side)
+  require after_a_tick(round).bus(holder).stall == 0
   require after_a_tick(round).bus(holder).is_racing()
   claim after_a_tick(round).right_of_way() == holder
 }
@@ -102,27 +102,6 @@ pub proof fn no_driver_answers_a_press_at_once(
 pub proof fn nobody_boards_on_the_back(round: Round, team: Team) {
   require round.bus(team).side == :back
   claim after_a_tick(round).bus(team).fares <= round.bus(team).fares
-}
-
-fn runs_into(bus: Bus, obstacle: Obstacle) -> Bool {
-  (obstacle.hazard == :rockfall) == (bus.side == :front)
-    and (obstacle.at - bus.place()).abs() < reach
-    and not bus.snags.has(obstacle)
-}
-
-// Rockfalls snag a bus on the front, and knots one on the back. Nothing else in a tick costs a bus
-// its fares or its stitch, unless it's unpicked.
-pub proof fn a_bus_snags_just_when_it_runs_into_something(round: Round, team: Team) {
-  spec (was, now) = (round.bus(team), after_a_tick(round).bus(team))
-
-  require was.is_racing() and not now.is_unpicked
-
-  spec is_moving = was.stall == 0 and not after_a_tick(round).is_nose_to_nose
-  claim if is_moving and round.ledge.obstacles.any(obstacle => runs_into(was, obstacle)) {
-    now.stall > 0 and now.stitch == 0 and now.travelled == was.travelled
-  } else {
-    now.stall <= was.stall and now.stitch >= was.stitch and now.fares >= was.fares
-  }
 }
 
 // What a passenger would pay this bus, if it's on the front and within a stitch of them.

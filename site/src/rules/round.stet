@@ -4,6 +4,7 @@ import ./ledge { Ledge, Side }
 import ./passenger { Passenger }
 
 pub const notice_ticks = ticks_a_second * 6 / 10
+const aftermath_ticks = ticks_a_second / 4
 
 // When a button was pressed, the side that its bus left, and where the stitch that it ended began.
 pub data Press { team: Team, tick: Int, left: Side, stitch_start: Int }
@@ -20,6 +21,8 @@ pub type Round {
   pub readonly notice: Size = 0,
   // Whether the buses spent the last tick waiting for the notice to run out.
   pub readonly is_nose_to_nose: Bool = false,
+  // A bus that has unpicked its rival still counts as close to it for this many more ticks.
+  pub readonly aftermath: Size = 0,
   // The ticks and the presses so far, by which the computer's drivers time themselves.
   pub readonly clock: Int = 0,
   pub readonly presses: List<Press> = [],
@@ -44,6 +47,11 @@ pub fn Round.gap(self) -> Int { @blue.place() - @red.place() }
 // Whether the buses have yet to get clear of each other.
 pub fn Round.may_yet_meet(self) -> Bool {
   @red.is_racing() and @blue.is_racing() and @gap() > -bus_length
+}
+
+// With less than a bus length of road between them, a driver may have no room to dodge an obstacle.
+fn Round.are_close(self) -> Bool {
+  @aftermath > 0 or (@red.is_racing() and @blue.is_racing() and @gap().abs() < 2 * bus_length)
 }
 
 // The longer stitch has right of way. As on any mountain road, a tie goes to the bus that's
@@ -95,9 +103,12 @@ pub fn Round.press(edit self, team: Team) {
 }
 
 // A meeting is settled before anything moves, so it goes by the right of way as it last stood.
+// So is whether the buses are close, which is then the same for both.
 pub fn Round.tick(edit self) {
   @clock += 1
   holder = @right_of_way()
+  is_close = @are_close()
+  if @aftermath > 0 { @aftermath -= 1 }
   is_meeting = @gap() < bus_length and @must_give_way(holder.rival())
   @is_nose_to_nose = is_meeting and @notice > 0
   if @notice > 0 {
@@ -107,10 +118,11 @@ pub fn Round.tick(edit self) {
     if is_meeting { return }
   } else if is_meeting {
     if holder == :red { @blue.unpick() } else { @red.unpick() }
+    @aftermath = aftermath_ticks
   }
 
-  @red.drive(@ledge)
-  @blue.drive(@ledge)
+  @red.drive(@ledge, is_close: is_close)
+  @blue.drive(@ledge, is_close: is_close)
   pick_up(edit @red, edit @waiting)
   pick_up(edit @blue, edit @waiting)
   if @right_of_way() != holder { @notice = notice_ticks }

@@ -66,19 +66,21 @@ test "a bus on the back picks nobody up" {
   expect round.red.fares == 0 and round.waiting.size == 1
 }
 
-// Blue dawdles, so both snag on the same knot. Red has the tie, but blue snagged a moment sooner,
-// and takes right of way as soon as it moves off.
+// Red dawdles, and dives into a knot just before the buses are close. It's still stalled when blue
+// dives right in front of it. Red has the tie, but blue takes right of way as soon as it moves off.
 fn snagged_in_front_of_blue() -> Round {
   var ledge = Ledge()
-  _ = ledge.add_pair(24_000, :knot)
+  _ = ledge.add_pair(20_000, :knot)
   var round = Round(ledge, :red, [])
-  while round.red.snags.is_empty() {
-    if round.blue.snags.is_empty() { round.press(:blue) }
-    if round.red.side == :front and round.red.travelled >= 26_200 { round.press(:red) }
-    if round.blue.stall > 0 and round.blue.side == :front { round.press(:blue) }
+  while round.gap() > 7300 {
+    for _ in 0..2 { round.press(:red) }
     round.tick()
   }
 
+  round.press(:red)
+  run_until_gap(edit round, bus_length + 100)
+  round.press(:blue)
+  expect round.red.stall > 0 and round.right_of_way() == :red
   round
 }
 

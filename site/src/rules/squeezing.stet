@@ -25,14 +25,20 @@ pub proof fn a_bus_snags_just_when_it_had_room_to_dodge(play: Play, team: Team) 
   spec next = after_a_tick(onlooker.round)
   spec (was, now) = (onlooker.round.bus(team), next.bus(team))
 
-  require was.is_racing() and not now.is_unpicked and not next.is_nose_to_nose
+  require was.is_racing() and not now.is_unpicked
 
-  claim if onlooker.next_met() is not none and not onlooker.is_close() {
+  claim if next.is_nose_to_nose {
+    now == was
+  } else if onlooker.next_met() is not none and not onlooker.is_close() {
     now.stall > 0 and now.stitch == 0 and now.travelled == was.travelled
   } else {
     step = if was.stall > 0 { 0 } else { min(was.speed(), ledge_length - was.travelled) }
     is_unharmed(was, now) and now.travelled == was.travelled + step
   }
+
+  // The page marks a squeeze whenever this count goes up.
+  spec is_squeeze = onlooker.next_met() is not none and onlooker.is_close()
+  claim now.squeezes.size == was.squeezes.size + if is_squeeze { 1 } else { 0 }
 }
 
 spec fn is_unharmed(was: Bus, now: Bus) -> Bool {
@@ -100,6 +106,11 @@ fn watch(play: Play, team: Team) -> Onlooker {
 }
 
 spec fn agrees_with_round(onlooker: Onlooker) -> Bool {
-  bus = onlooker.round.bus(onlooker.team)
-  every obstacle: Obstacle { onlooker.met.has(obstacle) == bus.snags.has(obstacle) }
+  (bus, rival) = (onlooker.round.bus(onlooker.team), onlooker.round.bus(onlooker.team.rival()))
+  owed = if rival.is_unpicked { max(promised_ticks - onlooker.alone_for, 0) } else { 0 }
+  (rival.is_unpicked or onlooker.alone_for == 0)
+    and (bus.is_unpicked or onlooker.round.aftermath == owed)
+    and every obstacle: Obstacle {
+      onlooker.met.has(obstacle) == (bus.snags.has(obstacle) or bus.squeezes.has(obstacle))
+    }
 }

@@ -2,6 +2,7 @@
 import ./bus { Team }
 import ./contest { Contest, Seats, delivered }
 import ./course { Leg }
+import ./ledge { Ledge }
 
 // Each driver presses as soon as their bus has travelled each of these distances.
 pub data Race { leg: Leg = :summit, red: List<Int>, blue: List<Int> }
@@ -62,4 +63,46 @@ test "a bus squeezes by a knot with its rival right overhead" {
   }
 
   expect race.deliveries() == (11, 7)
+}
+
+// Red dawdles on the front, over a knot that reaches from 17,800 to 22,200, until the buses are
+// this near. Blue will cross that knot on the front too.
+fn over_a_knot(gap: Int) -> Round {
+  var ledge = Ledge()
+  expect ledge.add_pair(20_000, :knot)
+  var round = Round(ledge, :red, [])
+  while round.gap() >= gap {
+    for _ in 0..2 { round.press(:red) }
+    round.tick()
+  }
+
+  round
+}
+
+// The buses close by 62 in a tick.
+test "a dive into a knot snags in the last tick before the buses are close, and not in the next" {
+  (gap, snags, squeezes) = each((7262, 1, 0), (7200, 0, 1))
+  var round = over_a_knot(gap)
+  round.press(:red)
+  round.tick()
+  expect (round.red.snags.size, round.red.squeezes.size) == (snags, squeezes)
+}
+
+test "a stall runs its course after the buses have come close" {
+  var round = over_a_knot(7262)
+  snagged_at = round.red.travelled
+  round.press(:red)
+  for _ in 0..=120 { round.tick() }
+  expect round.red.travelled == snagged_at and round.gap() < 3600
+  round.tick()
+  expect round.red.travelled > snagged_at and round.red.squeezes.is_empty()
+}
+
+test "what one bus has squeezed by can still snag the other" {
+  var round = over_a_knot(7200)
+  round.press(:red)
+  while round.gap() > -7200 { round.tick() }
+  round.press(:blue)
+  round.tick()
+  expect round.blue.stall > 0 and round.blue.snags == round.red.squeezes
 }
