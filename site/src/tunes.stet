@@ -22,6 +22,7 @@ pub fn notes(cue: Cue) -> List<Note> {
     :ducked_late(_) => [Note { pitch: 1900.0, bend: 0.5, delay: 0.15, length: 0.35 }]
     :boarded(team, fares) => run_of(keynote(team) * 3.0, if fares > 1 { 3 } else { 1 }, 0.05)
     :snagged(_, _) => [Note { voice: :horn, pitch: 130.0, bend: 0.4, length: 0.3 }]
+    :squeezed(team) => squeak(team)
     :hooted(team) => toot(team, 0.0, 0.12) + toot(team, 0.17, 0.35)
     :unpicked(_, _) => rip()
     :arrived(team) => run_of(keynote(team) * 2.0, 3, 0.09)
@@ -45,6 +46,14 @@ fn run_of(root: F64, count: Size, gap: F64) -> List<Note> {
   List.filled_by(count, i => Note { pitch: root * major_chord[i], delay: gap * F64(i) })
 }
 
+// Thread squeaks up and down again, as it's pulled through a tight place.
+fn squeak(team: Team) -> List<Note> {
+  [
+    Note { pitch: keynote(team) * 2.0, bend: 2.0, length: 0.18 },
+    Note { pitch: keynote(team) * 4.0, bend: 0.75, delay: 0.18, length: 0.12 },
+  ]
+}
+
 // Stitches pop one after another, each lower than the last.
 fn rip() -> List<Note> {
   List.filled_by(16, i => {
@@ -61,4 +70,8 @@ fn rip() -> List<Note> {
 test "every cue can be heard" (cue: Cue) {
   expect not notes(cue).is_empty()
   expect notes(cue).all(note => note.pitch * note.bend > 40.0 and note.length > 0.0)
+}
+
+test "a squeeze sounds like nothing else" (team: Team, other: Cue) {
+  expect (notes(:squeezed(team)) == notes(other)) == (other == :squeezed(team))
 }

@@ -36,10 +36,19 @@ pub fn Flurry.mark(edit self, cue: Cue, contest: Contest) {
       @shower(above(contest, team, 20.0), floss.of_team(team), 16, 240.0)
       @say(loss("Snagged!", lost), above(contest, team, -62.0), floss.of_team(team))
     }
+    :squeezed(team) =>
+      @say("Squeezed by!", above(contest, team, squeeze_height(team)), floss.of_team(team))
     :unpicked(team, lost) => @unravel(above(contest, team, 24.0), floss.of_team(team), lost)
     :arrived(team) => @shower(above(contest, team, 40.0), floss.gold, 18, 260.0)
     :hooted(_) | :finished => return
   }
+}
+
+// Both buses may squeeze by at once, with a "Phew!" or an "Unpicked!" below the road. So each has a
+// line of its own, above the pennants.
+table squeeze_height(team: Team) -> F64 {
+  :red  => 140.0
+  :blue => 168.0
 }
 
 fn Flurry.introduce_drivers(edit self, contest: Contest) {

@@ -11,6 +11,7 @@ pub type Cue =
   | ducked_late(team: Team)
   | boarded(team: Team, fares: Int)
   | snagged(team: Team, fares_lost: Int)
+  | squeezed(team: Team)
   | hooted(team: Team)
   | unpicked(team: Team, fares_lost: Int)
   | arrived(team: Team)
@@ -32,9 +33,10 @@ pub fn between(before: Contest, after: Contest) -> List<Cue> {
 
 fn of_bus(before: Round, after: Round, team: Team) -> List<Cue> {
   (was, now) = (before.bus(team), after.bus(team))
-  if now.is_unpicked and not was.is_unpicked { return [:unpicked(team, was.fares)] }
-
   var cues = List<Cue>()
+  if now.squeezes.size > was.squeezes.size { cues.push(:squeezed(team)) }
+  if now.is_unpicked and not was.is_unpicked { return cues + [:unpicked(team, was.fares)] }
+
   if now.holes.size > was.holes.size { cues.push(:plunged(team, now.side)) }
   if now.side != was.side and is_threatened(before, team, close_shave) {
     cues.push(:ducked_late(team))

@@ -1,4 +1,5 @@
 import ./contest { Seats }
+import ./squeezing { Race, faultless, laggard }
 
 // The cues of the first round, in which blue presses just once, at this gap, and red never does.
 fn first_round(blue_ducks_at: Int?) -> List<Cue> {
@@ -73,5 +74,41 @@ test "the gains and losses that are told add up to the fares aboard" (
 
     told = between(before, contest).sum(cue => fares_told(cue, team))
     expect bus.fares + told == contest.rounds[before.index].bus(team).fares
+  }
+}
+
+// The cues of a race, as a page would get them that shows only every so many ticks.
+fn told_in_frames(moments: [Contest], frame_ticks: Int) -> List<Cue> {
+  var cues = List<Cue>()
+  for frame in 1..moments.size / frame_ticks {
+    cues += between(moments[(frame - 1) * frame_ticks], moments[frame * frame_ticks])
+  }
+
+  cues
+}
+
+test "a squeeze is told once, and not as a snag, at any frame rate" {
+  (race, team) = each(
+    (Race { red: faultless, blue: laggard }, Team.red),
+    (Race { red: laggard, blue: faultless }, Team.blue),
+    (Race { red: faultless, blue: [8500, 16_500] }, Team.red),
+  )
+
+  moments = race.moments()
+  for frame_ticks in 1..=20 {
+    cues = told_in_frames(moments, frame_ticks)
+    expect cues.filter(cue => cue is :squeezed(_)) == [:squeezed(team)]
+    expect not cues.any(cue => cue is :snagged(whose, _) and whose == team)
+  }
+}
+
+// Red has only just reached the knot, at 32,034, when it pops up under blue.
+test "a squeeze is told even if the bus is unpicked in the same frame" {
+  moments =
+    Race { leg: :tangle, red: [10_000, 16_000, 28_000, 32_100], blue: [2000, 8000] }.moments()
+  for frame_ticks in 1..=20 {
+    cues = told_in_frames(moments, frame_ticks)
+    expect cues.filter(cue => cue is :squeezed(_) | :unpicked(_, _))
+      == [:squeezed(:red), :unpicked(:red, 11)]
   }
 }
