@@ -1,0 +1,100 @@
+#!/usr/bin/env python3
+"""The file that Save the sampler gives is a picture of the whole sampler.
+
+A page test can't decode a PNG, so this has Chromium save the file and then open it.
+"""
+import base64
+import pathlib
+import tempfile
+
+from support.chromium import open_menu
+from support.looking import shade
+
+# Places are in the cloth's own units, and the picture has this many pixels to each.
+DETAIL = 1.5
+WIDTH, HEIGHT = 1440, 1960
+
+LETTERS = {
+    ".###. #...# #.... #.... #.... #...# .###.": "C",
+    "##### #.... #.... ####. #.... #.... #....": "F",
+    ".###. #...# #.... #.### #...# #...# .###.": "G",
+    "#...# #...# #...# ##### #...# #...# #...#": "H",
+    ".###. ..#.. ..#.. ..#.. ..#.. ..#.. .###.": "I",
+    ".###. #...# #...# #...# #...# #...# .###.": "O",
+    "####. #...# #...# ####. #.#.. #..#. #...#": "R",
+    ".#### #.... #.... .###. ....# ....# ####.": "S",
+    "##### ..#.. ..#.. ..#.. ..#.. ..#.. ..#..": "T",
+    "..#.. .##.. ..#.. ..#.. ..#.. ..#.. .###.": "1",
+    "##### ....# ...#. ..#.. .#... .#... .#...": "7",
+    ".###. #...# #...# .###. #...# #...# .###.": "8",
+}
+
+
+def save_sampler(tab):
+    with tempfile.TemporaryDirectory() as folder:
+        tab.call("Browser.setDownloadBehavior", behavior="allow", downloadPath=folder)
+        tab.run("document.querySelector('.results button:last-child').click()")
+        while tab.wait_for("method", "Page.downloadProgress")["params"]["state"] == "inProgress":
+            pass
+        return pathlib.Path(folder, "right-of-stitch-12.png").read_bytes()
+
+
+class Picture:
+    def __init__(self, tab, png):
+        self.tab = tab
+        self.size = tab.run(f"""
+          const png = Uint8Array.from(atob("{base64.b64encode(png).decode()}"), c => c.charCodeAt());
+          createImageBitmap(new Blob([png])).then(image => {{
+            window.saved = new OffscreenCanvas(image.width, image.height).getContext("2d");
+            saved.drawImage(image, 0, 0);
+            return [image.width, image.height];
+          }})""")
+
+    def shade_at(self, x, y):
+        pixel = f"[...saved.getImageData({x * DETAIL}, {y * DETAIL}, 1, 1).data]"
+        *colour, opacity = self.tab.run(pixel)
+        return shade(colour) if opacity == 255 else "missing"
+
+    def read(self, count, x, y, cross, thread):
+        """Reads a line of so many letters in cross stitch, which is centred on a point."""
+
+        def mark(column, row):
+            at = (x + (column - (3 * count - 1)) * cross, y + (row - 3) * cross)
+            return "#" if self.shade_at(*at) == thread else "."
+
+        def chart(left):
+            return " ".join("".join(mark(left + i, row) for i in range(5)) for row in range(7))
+
+        return "".join(LETTERS.get(chart(6 * index), "?") for index in range(count))
+
+    def has_thread(self, ledge, team, stitches):
+        """Whether a team's thread lies on a ledge, this far from the end that it set off from."""
+        across = stitches / 56 if team == "red" else 1 - stitches / 56
+        climbed = across if ledge % 2 == 0 else 1 - across
+        lane = -4 if team == "red" else 4
+        return self.shade_at(160 + 1120 * across, 1660 - 190 * ledge - 40 * climbed + lane) == team
+
+
+def expect(seen, expected, what):
+    assert seen == expected, f"{what} should be {expected}, and is {seen}"
+
+
+with open_menu() as tab:
+    tab.run("click('Race a friend')")
+    tab.run_until("Save the sampler")
+    picture = Picture(tab, save_sampler(tab))
+    expect(picture.size, [WIDTH * DETAIL, HEIGHT * DETAIL], "the size")
+
+    words = [(5, 405, 132, 10.5, "red"), (2, 688, 140, 8, "gold"), (6, 1003, 132, 10.5, "blue")]
+    expect(" ".join(picture.read(*word) for word in words), "RIGHT OF STITCH", "the title")
+    expect(picture.read(2, 610, 1790, 9, "red"), "18", "red's total")
+    expect(picture.read(2, 830, 1790, 9, "blue"), "17", "blue's total")
+
+    # Nobody pressed, so the bus that's climbing sewed the whole ledge, and the other 26.2 stitches.
+    for ledge, climber in enumerate(["red", "blue"] * 3):
+        for team in ["red", "blue"]:
+            sewn = [picture.has_thread(ledge, team, at) for at in [2.2, 24, 31, 53.8]]
+            expect(sewn, [True] * 2 + [team == climber] * 2, f"{team}'s thread on ledge {ledge + 1}")
+
+    corners = {picture.shade_at(x, y) for x in [1, WIDTH - 1] for y in [1, HEIGHT - 1]}
+    expect(corners, {"pale"}, "the linen at the corners")
