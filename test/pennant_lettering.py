@@ -8,7 +8,7 @@ DARK = ("GIVE WAY!", "pale", "dark")
 
 with open_menu("reading.js") as tab:
     tab.resize(900, 400, pixel_ratio=2)
-    tab.run("click('Race a friend')")
+    tab.click("Race a friend")
 
     # Nobody presses, so the bus that's climbing has right of way. Red's pennant is the left one.
     for ledge, expected in [("Goat Meadow", [GOLD, DARK]), ("Granny Knot Bend", [DARK, GOLD])]:

@@ -80,7 +80,7 @@ def expect(seen, expected, what):
 
 
 with open_menu() as tab:
-    tab.run("click('Race a friend')")
+    tab.click("Race a friend")
     tab.run_until("Save the sampler")
     picture = Picture(tab, save_sampler(tab))
     expect(picture.size, [WIDTH * DETAIL, HEIGHT * DETAIL], "the size")

@@ -16,9 +16,10 @@ def expect_picture_back(tab, moment):
 
 with open_menu("wiping.js") as tab:
     expect_picture_back(tab, "the menu")
-    tab.run("click('Race a friend'); runFrames(40, 100)")
+    tab.click("Race a friend")
+    tab.run("runFrames(40, 100)")
     expect_picture_back(tab, "a race")
-    tab.run("click('Pause')")
+    tab.click("Pause")
     expect_picture_back(tab, "a paused race")
     tab.run("document.querySelector('dialog button').click(); runFrames(900, 100)")
     assert tab.run("document.body.innerText.includes('Save the sampler')")

@@ -40,14 +40,18 @@ class Tab:
         self.browser.stdin.flush()
         return self.wait_for("id", request["id"])["result"]
 
-    def run(self, script):
-        answer = self.call("Runtime.evaluate", expression=script, awaitPromise=True, returnByValue=True)
+    def run(self, script, **options):
+        options.update(awaitPromise=True, returnByValue=True)
+        answer = self.call("Runtime.evaluate", expression=script, **options)
         assert "exceptionDetails" not in answer, answer
         return answer["result"].get("value")
 
     def resize(self, width, height, pixel_ratio):
         screen = {"width": width, "height": height, "deviceScaleFactor": pixel_ratio}
         self.call("Emulation.setDeviceMetricsOverride", mobile=False, **screen)
+
+    def click(self, label):
+        self.run(f"""document.querySelector('[aria-label="{label}"]').click()""", userGesture=True)
 
     def says(self, words):
         return words in self.run("document.body.innerText")

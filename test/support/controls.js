@@ -11,5 +11,3 @@ async function runFrames(count, ms) {
     await settle();
   }
 }
-
-const click = label => document.querySelector(`[aria-label="${label}"]`).click();
