@@ -112,3 +112,24 @@ test "a squeeze is told even if the bus is unpicked in the same frame" {
       == [:squeezed(:red), :unpicked(:red, 11)]
   }
 }
+
+type Age = Int where 1 <= it <= 3000
+
+// A match that's started again is taken to be over a frame old, since its "3" has only just been
+// told otherwise.
+test "a countdown has three beats, whatever the match before it was doing" (
+  earlier_seats: Seats,
+  seats: Seats,
+  age: Age,
+  frame_ticks: FrameTicks,
+) {
+  var before = Contest(12, earlier_seats), contest = Contest(12, seats), cues = List<Cue>()
+  for _ in 0..age + if seats == earlier_seats { frame_ticks } else { 0 } { before.tick() }
+  while contest.phase != :racing {
+    for _ in 0..frame_ticks { contest.tick() }
+    cues += between(before, contest)
+    before = contest
+  }
+
+  expect cues == [:counted, :counted, :counted, :set_off]
+}
