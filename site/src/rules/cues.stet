@@ -22,13 +22,21 @@ const close_shave = bus_length + 2 * one_stitch
 
 pub fn between(before: Contest, after: Contest) -> List<Cue> {
   match (before.phase, after.phase) {
-    (_, :countdown(_)) if after.count() != before.count() => [:counted]
+    (_, :countdown(_)) if not is_same_beat(before, after) => [:counted]
     (:countdown(_), :racing) => [:set_off]
     (:racing, :racing | :resting(_)) =>
       Team.all.flat_map(team => of_bus(before.round(), after.round(), team))
     (:resting(_), :over) => [:finished]
     else => []
   }
+}
+
+// A match that has taken another's place begins its own count, even from the same number.
+fn is_same_beat(before: Contest, after: Contest) -> Bool {
+  (:countdown(was_left), :countdown(left)) = (before.phase, after.phase) else return false
+  is_same_countdown =
+    after.seats == before.seats and after.index == before.index and left <= was_left
+  is_same_countdown and after.count() == before.count()
 }
 
 fn of_bus(before: Round, after: Round, team: Team) -> List<Cue> {

@@ -133,3 +133,9 @@ test "a countdown has three beats, whatever the match before it was doing" (
 
   expect cues == [:counted, :counted, :counted, :set_off]
 }
+
+test "a match that's started again on the second ledge's first beat has a first beat of its own" {
+  var before = Contest(12, Seats {})
+  while before.index == 0 { before.tick() }
+  expect between(before, Contest(12, Seats {})) == [:counted]
+}
