@@ -1,5 +1,6 @@
 // One bus: how it drives, dives, snags and squeezes by. Time passes in ticks.
 import ./ledge { Ledge, Obstacle, Side, ledge_length, one_stitch, run_up }
+import ./tip { Tip }
 
 pub const ticks_a_second = 200
 pub const bus_length = 3600
@@ -44,6 +45,8 @@ pub type Bus {
   pub readonly breaks: List<Int> = [],
   // What it has squeezed by.
   pub readonly squeezes: List<Obstacle> = [],
+  // The tip that it has earned in this round, whether or not that's still aboard.
+  pub readonly tip: Tip? = none,
 }
   claim 0 <= @stitch <= @travelled <= ledge_length
   claim @fares >= 0 and 0 <= @stall <= stall_ticks
@@ -130,6 +133,11 @@ pub fn Bus.collect(edit self, fares: Int) {
   require fares >= 0 and not @is_unpicked
 
   @fares += fares
+}
+
+pub fn Bus.take_tip(edit self, fares: Size) {
+  @collect(fares)
+  @tip = Tip { fares, travelled: @travelled }
 }
 
 pub fn Bus.unpick(edit self) {

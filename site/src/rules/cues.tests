@@ -1,5 +1,6 @@
 import ./contest { Seats }
-import ./squeezing { Race, faultless, laggard }
+import ./racing { Race }
+import ./squeezing { faultless, laggard }
 
 // The cues of the first round, in which blue presses just once, at this gap, and red never does.
 fn first_round(blue_ducks_at: Int?) -> List<Cue> {

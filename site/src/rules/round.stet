@@ -2,6 +2,7 @@
 import ./bus { Bus, Team, bus_length, ticks_a_second }
 import ./ledge { Ledge, Side }
 import ./passenger { Passenger }
+import ./tip { Band }
 
 pub const notice_ticks = ticks_a_second * 6 / 10
 const aftermath_ticks = ticks_a_second / 4
@@ -44,6 +45,9 @@ pub fn Round.is_over(self) -> Bool { not @red.is_racing() and not @blue.is_racin
 // The distance between the buses' centres, which is negative once they have crossed.
 pub fn Round.gap(self) -> Int { @blue.place() - @red.place() }
 
+// The distance between the buses' noses, which is negative once they touch.
+pub fn Round.road(self) -> Int { @gap() - bus_length }
+
 // Whether the buses have yet to get clear of each other.
 pub fn Round.may_yet_meet(self) -> Bool {
   @red.is_racing() and @blue.is_racing() and @gap() > -bus_length
@@ -68,9 +72,20 @@ pub fn Round.must_give_way(self, team: Team) -> Bool {
   @may_yet_meet() and @red.side == @blue.side and @right_of_way() != team
 }
 
+// Whether this team's bus would be tipped for ducking late enough, at the end of a whole stitch.
+pub fn Round.offers_tip(self, team: Team) -> Bool {
+  @must_give_way(team) and @road() >= 0 and @bus(team).tip is none
+}
+
+fn Round.band_earned(self, team: Team) -> Band? {
+  if not @offers_tip(team) or @bus(team).stitch < tip.least_stitch { return none }
+  tip.band_at(@road())
+}
+
 pub fn Round.press(edit self, team: Team) {
   claim identical(@bus(team.rival()), (old self).bus(team.rival()))
-  claim @bus(team).fares == (old self).bus(team).fares
+  claim @bus(team).fares
+    == (old self).bus(team).fares + ((old self).band_earned(team)?.fares else 0)
   claim @bus(team).is_unpicked == (old self).bus(team).is_unpicked
 
   // A press never shortens the notice, and lengthens it only if it hands over right of way or puts
@@ -90,6 +105,10 @@ pub fn Round.press(edit self, team: Team) {
     left: bus.side,
     stitch_start: bus.travelled - bus.stitch,
   })
+
+  if @band_earned(team) is some(band) {
+    if team == :red { @red.take_tip(band.fares) } else { @blue.take_tip(band.fares) }
+  }
 
   holder = @right_of_way()
   if team == :red { @red.plunge() } else { @blue.plunge() }

@@ -1,38 +1,12 @@
 // Whole races in pattern 12, in which the buses meet at an obstacle.
-import ./bus { Team }
-import ./contest { Contest, Seats, delivered }
-import ./course { Leg }
 import ./ledge { Ledge }
-
-// Each driver presses as soon as their bus has travelled each of these distances.
-pub data Race { leg: Leg = :summit, red: List<Int>, blue: List<Int> }
+import ./racing { Race }
 
 // On Needle's Eye, this driver makes no mistake, and reaches the rockfall at 32,500 on the front.
 pub const faultless: List<Int> = [2500, 8500, 18_000, 24_000, 47_000, 53_500]
 
 // This one snags twice early on, and so is still passing under the other at that rockfall.
 pub const laggard: List<Int> = [8500, 38_000, 47_000, 53_500]
-
-// The match after every tick of the race.
-pub fn Race.moments(self) -> List<Contest> {
-  var contest = Contest(12, Seats {}, first_leg: @leg), moments = List<Contest>()
-  while not contest.round().is_over() {
-    for (team, presses) in [(Team.red, @red), (Team.blue, @blue)] {
-      bus = contest.round().bus(team)
-      if presses.get(bus.holes.size) is some(due) and bus.travelled >= due { contest.press(team) }
-    }
-
-    contest.tick()
-    moments.push(contest)
-  }
-
-  moments
-}
-
-fn Race.deliveries(self) -> (Int, Int) {
-  end = @moments().last() else panic("a race takes time")
-  (delivered(end.round(), :red), delivered(end.round(), :blue))
-}
 
 test "a bus squeezes by a rockfall as its rival passes under it, and goes on when they part" {
   expect Race { red: faultless, blue: laggard }.deliveries() == (18, 2)
