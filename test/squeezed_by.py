@@ -1,15 +1,12 @@
 #!/usr/bin/env python3
 """On the page, a squeeze is marked with one "Squeezed by!" and a sound, and costs no fares."""
-import itertools
-
 from support.chromium import open_menu
 from support.looking import lettering
+from support.racing import TICK_MS, Race, keys
 
 # The ticks and keys of the faultless driver and the laggard, from site/src/rules/squeezing.tests.
-PRESSES = {tick: "a" for tick in [101, 329, 668, 896, 1600, 1845]}
-PRESSES |= {tick: "l" for tick in [453, 1490, 1814, 2058]}
-COUNTDOWN, SQUEEZE, FINISH = -420, 1206, 2159
-TICK_MS = 5
+PRESSES = keys(red=[101, 329, 668, 896, 1600, 1845], blue=[453, 1490, 1814, 2058])
+SQUEEZE, FINISH = 1206, 2159
 
 with open_menu("reading.js", "hearing.js") as tab:
     tab.click("Race a friend")
@@ -17,16 +14,11 @@ with open_menu("reading.js", "hearing.js") as tab:
     tab.run_until("Red delivers")
     tab.run_until("Needle's Eye", frame_ms=TICK_MS)
     tab.resize(812, 300, pixel_ratio=2)
-    squeeze_ms = tab.run("now") + (SQUEEZE - COUNTDOWN) * TICK_MS
+    race = Race(tab, PRESSES)
 
     # With longer frames, the last fare's chime would start later, and run into the squeeze.
-    shown = {}
-    frames = sorted({*range(COUNTDOWN, FINISH, 10), *PRESSES, SQUEEZE - 1, SQUEEZE, FINISH})
-    for last, tick in itertools.pairwise(frames):
-        tab.run(f"runFrames(1, {(tick - last) * TICK_MS})")
-        shown[tick] = lettering(tab, "Squeezed")
-        if tick in PRESSES:
-            tab.call("Input.dispatchKeyEvent", type="keyDown", key=PRESSES[tick])
+    frames = race.frames(FINISH, every=10, also=[SQUEEZE - 1, SQUEEZE])
+    shown = {tick: lettering(tab, "Squeezed") for tick in frames}
 
     assert tab.says("Red delivers 18 fares, and Blue 2.")
 
@@ -36,5 +28,5 @@ with open_menu("reading.js", "hearing.js") as tab:
             assert lines == [("Squeezed by!", "red", "pale")], (tick, lines)
         assert len(lines) == (1 if SQUEEZE <= tick < SQUEEZE + 220 else 0), (tick, lines)
 
-    assert tab.run(f"peak({squeeze_ms - 20}, {squeeze_ms})") == 0, "something else can be heard"
-    assert tab.run(f"peak({squeeze_ms}, {squeeze_ms + 100})") > 0.03, "the squeeze can't be heard"
+    assert race.peak(SQUEEZE - 4, SQUEEZE) == 0, "something else can be heard"
+    assert race.peak(SQUEEZE, SQUEEZE + 20) > 0.03, "the squeeze can't be heard"

@@ -20,6 +20,7 @@ pub fn notes(cue: Cue) -> List<Note> {
     :plunged(team, :back) => [Note { pitch: keynote(team) * 1.5, bend: 0.35 }]
     :plunged(team, :front) => [Note { pitch: keynote(team) * 0.75, bend: 3.0, length: 0.1 }]
     :ducked_late(_) => [Note { pitch: 1900.0, bend: 0.5, delay: 0.15, length: 0.35 }]
+    :tipped(team, _) => till(team)
     :boarded(team, fares) => run_of(keynote(team) * 3.0, if fares > 1 { 3 } else { 1 }, 0.05)
     :snagged(_, _) => [Note { voice: :horn, pitch: 130.0, bend: 0.4, length: 0.3 }]
     :squeezed(team) => squeak(team)
@@ -54,6 +55,12 @@ fn squeak(team: Team) -> List<Note> {
   ]
 }
 
+// A till rattles open, and its bell rings on.
+fn till(team: Team) -> List<Note> {
+  bell = [4.0, 6.0].map(ratio => Note { pitch: keynote(team) * ratio, delay: 0.16, length: 0.45 })
+  run_of(keynote(team) * 2.0, 4, 0.04) + bell
+}
+
 // Stitches pop one after another, each lower than the last.
 fn rip() -> List<Note> {
   List.filled_by(16, i => {
@@ -74,4 +81,9 @@ test "every cue can be heard" (cue: Cue) {
 
 test "a squeeze sounds like nothing else" (team: Team, other: Cue) {
   expect (notes(:squeezed(team)) == notes(other)) == (other == :squeezed(team))
+}
+
+test "a tip sounds like nothing else" (team: Team, fares: Int, other: Cue) {
+  is_same_bus = other is :tipped(whose, _) and whose == team
+  expect (notes(:tipped(team, fares)) == notes(other)) == is_same_bus
 }

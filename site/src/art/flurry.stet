@@ -30,6 +30,7 @@ pub fn Flurry.mark(edit self, cue: Cue, contest: Contest) {
     :set_off => @say("Go!", overhead, floss.pine, size: 84, lifetime: 0.7)
     :plunged(team, _) => @ripple(above(contest, team, 10.0))
     :ducked_late(team) => @say("Phew!", above(contest, team, -62.0), floss.of_team(team))
+    :tipped(team, fares) => @say("Phew! +{fares}", above(contest, team, -62.0), floss.of_team(team))
     :boarded(team, fares) =>
       @say("+{fares}", above(contest, team, 112.0), floss.of_team(team), size: 22, lifetime: 0.6)
     :snagged(team, lost) => {

@@ -63,6 +63,8 @@ pub fn Bus.has_arrived(self) -> Bool { @travelled == ledge_length }
 
 pub fn Bus.is_racing(self) -> Bool { not @is_unpicked and not @has_arrived() }
 
+pub fn Bus.tipped(self) -> Size { @tip?.fares else 0 }
+
 // A bus gathers speed for as long as it holds its line.
 pub fn Bus.speed(self) -> Int { min(least_speed + @stitch / one_stitch, top_speed) }
 

@@ -9,6 +9,7 @@ pub type Cue =
   | set_off
   | plunged(team: Team, to: Side)
   | ducked_late(team: Team)
+  | tipped(team: Team, fares: Int)
   | boarded(team: Team, fares: Int)
   | snagged(team: Team, fares_lost: Int)
   | squeezed(team: Team)
@@ -43,16 +44,21 @@ fn of_bus(before: Round, after: Round, team: Team) -> List<Cue> {
   (was, now) = (before.bus(team), after.bus(team))
   var cues = List<Cue>()
   if now.squeezes.size > was.squeezes.size { cues.push(:squeezed(team)) }
-  if now.is_unpicked and not was.is_unpicked { return cues + [:unpicked(team, was.fares)] }
+
+  // A tip comes with a press, so it's aboard before anything else happens.
+  tip = now.tipped() - was.tipped()
+  aboard = was.fares + tip
+  if tip > 0 { cues.push(:tipped(team, tip)) }
+  if now.is_unpicked and not was.is_unpicked { return cues + [:unpicked(team, aboard)] }
 
   if now.holes.size > was.holes.size { cues.push(:plunged(team, now.side)) }
-  if now.side != was.side and is_threatened(before, team, close_shave) {
+  if tip == 0 and now.side != was.side and is_threatened(before, team, close_shave) {
     cues.push(:ducked_late(team))
   }
 
   has_snagged = now.snags.size > was.snags.size
-  spilled = if has_snagged { min(was.fares, fares_spilled) } else { 0 }
-  taken = now.fares - was.fares + spilled
+  spilled = if has_snagged { min(aboard, fares_spilled) } else { 0 }
+  taken = now.fares - aboard + spilled
   if taken > 0 { cues.push(:boarded(team, taken)) }
   if has_snagged { cues.push(:snagged(team, spilled)) }
   if hoots(after, team) and not hoots(before, team) { cues.push(:hooted(team)) }

@@ -1,5 +1,5 @@
 import ./contest { Seats }
-import ./racing { Race }
+import ./racing { Race, meadow }
 import ./squeezing { faultless, laggard }
 
 // The cues of the first round, in which blue presses just once, at this gap, and red never does.
@@ -27,8 +27,10 @@ test "a head-on meeting is told in order, and each thing once" {
   ]
 }
 
-test "only a late duck is a close shave" {
-  expect first_round(4000).has(:ducked_late(:blue))
+test "only a late duck is a close shave, and one that earns a tip is told as that instead" {
+  expect first_round(3600).has(:ducked_late(:blue))
+  expect first_round(4000).filter(cue => cue is :ducked_late(_) | :tipped(_, _))
+    == [:tipped(:blue, 6)]
   early = first_round(9000)
   expect early.has(:plunged(:blue, :back)) and not early.has(:ducked_late(:blue))
 }
@@ -49,7 +51,7 @@ test "a passenger who boards in the instant of a snag is told too" {
 
 fn fares_told(cue: Cue, team: Team) -> Int {
   match cue {
-    :boarded(whose, fares) if whose == team => fares
+    :boarded(whose, fares) | :tipped(whose, fares) if whose == team => fares
     :snagged(whose, lost) | :unpicked(whose, lost) if whose == team => -lost
     else => 0
   }
@@ -111,6 +113,17 @@ test "a squeeze is told even if the bus is unpicked in the same frame" {
     cues = told_in_frames(moments, frame_ticks)
     expect cues.filter(cue => cue is :squeezed(_) | :unpicked(_, _))
       == [:squeezed(:red), :unpicked(:red, 11)]
+  }
+}
+
+test "a tip is told once, and is among the fares lost even in the same frame" {
+  pop_up = each(25_900, 27_500)
+  moments = meadow(blue: [25_900, pop_up]).moments()
+  for frame_ticks in 1..=20 {
+    cues = told_in_frames(moments, frame_ticks)
+    expect cues.filter(cue => cue is :ducked_late(_) | :tipped(_, _)) == [:tipped(:blue, 6)]
+    loss = cues.find_where(cue => cue is :unpicked(:blue, _)) else panic("blue got by")
+    expect cues[..loss + 1].sum(cue => fares_told(cue, :blue)) == 0
   }
 }
 

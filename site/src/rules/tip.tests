@@ -4,7 +4,7 @@ import ./racing { Race, meadow }
 
 fn tips(race: Race) -> (Int, Int) {
   end = race.end()
-  (end.red.tip?.fares else 0, end.blue.tip?.fares else 0)
+  (end.red.tipped(), end.blue.tipped())
 }
 
 test "each band ends just short of a whole number of stitches" {
