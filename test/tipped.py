@@ -1,5 +1,5 @@
 #!/usr/bin/env python3
-"""On the page, a tip is marked with one "Phew! +6" and a sound."""
+"""On the page, each band shows its figure, and a tip is marked with one "Phew! +6" and a sound."""
 from support.chromium import open_menu
 from support.looking import lettering
 from support.racing import DARE, LATE_DUCK, Race
@@ -8,7 +8,10 @@ with open_menu("reading.js", "hearing.js") as tab:
     tab.resize(812, 300, pixel_ratio=2)
     tab.click("Race a friend")
     race = Race(tab, DARE)
-    race.skip_to(LATE_DUCK)
+    race.skip_to(LATE_DUCK - 100)
+    for tick in race.frames(LATE_DUCK, every=10):
+        figures = [line[:2] for line in lettering(tab, "^[0-9]$")]
+        assert figures == [("6", "dark"), ("4", "dark"), ("2", "dark")], (tick, figures)
     assert lettering(tab, "Phew") == []
 
     # The words stand for 0.6 seconds, and have faded away after 1.1.

@@ -5,6 +5,7 @@ import ../rules/course { Leg }
 import ../rules/ledge { Hazard }
 import ../rules/passenger { Passenger }
 import ../rules/round { Round }
+import ./bands
 import ./bulge
 import ./figures
 import ./floss
@@ -25,6 +26,7 @@ pub fn draw(pen: Pen, workbox: Workbox, leg: Leg, round: Round, depths: [F64]) {
   obstacles(pen, workbox.knot, leg, round, :knot)
   for i, team in Team.all { bus_beneath(pen, workbox, leg, round.bus(team), depths[i]) }
 
+  bands.draw(pen, leg, round)
   pennants.gild_longer_stitch(pen, leg, round)
   for team in Team.all { thread.draw(pen, leg, round.bus(team)) }
 
