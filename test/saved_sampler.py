@@ -9,6 +9,7 @@ import tempfile
 
 from support.chromium import open_menu
 from support.looking import shade
+from support.racing import DARE, Race
 
 # Places are in the cloth's own units, and the picture has this many pixels to each.
 DETAIL = 1.5
@@ -24,9 +25,10 @@ LETTERS = {
     "####. #...# #...# ####. #.#.. #..#. #...#": "R",
     ".#### #.... #.... .###. ....# ....# ####.": "S",
     "##### ..#.. ..#.. ..#.. ..#.. ..#.. ..#..": "T",
-    "..#.. .##.. ..#.. ..#.. ..#.. ..#.. .###.": "1",
+    ".###. #...# ....# ...#. ..#.. .#... #####": "2",
+    ".###. #...# ....# ..##. ....# #...# .###.": "3",
+    ".###. #.... #.... ####. #...# #...# .###.": "6",
     "##### ....# ...#. ..#.. .#... .#... .#...": "7",
-    ".###. #...# #...# .###. #...# #...# .###.": "8",
 }
 
 
@@ -81,20 +83,23 @@ def expect(seen, expected, what):
 
 with open_menu() as tab:
     tab.click("Race a friend")
+    Race(tab, DARE).skip_to(2000)
     tab.run_until("Save the sampler")
     picture = Picture(tab, save_sampler(tab))
     expect(picture.size, [WIDTH * DETAIL, HEIGHT * DETAIL], "the size")
 
     words = [(5, 405, 132, 10.5, "red"), (2, 688, 140, 8, "gold"), (6, 1003, 132, 10.5, "blue")]
     expect(" ".join(picture.read(*word) for word in words), "RIGHT OF STITCH", "the title")
-    expect(picture.read(2, 610, 1790, 9, "red"), "18", "red's total")
-    expect(picture.read(2, 830, 1790, 9, "blue"), "17", "blue's total")
+    expect(picture.read(2, 610, 1790, 9, "red"), "27", "red's total")
+    expect(picture.read(2, 830, 1790, 9, "blue"), "36", "blue's total")
 
-    # Nobody pressed, so the bus that's climbing sewed the whole ledge, and the other 26.2 stitches.
-    for ledge, climber in enumerate(["red", "blue"] * 3):
+    # Blue ducked at 25.9 on the first ledge. On each of the others, the bus that's going downhill was
+    # unpicked at 26.2, and its thread goes on from there.
+    for ledge in range(6):
         for team in ["red", "blue"]:
-            sewn = [picture.has_thread(ledge, team, at) for at in [2.2, 24, 31, 53.8]]
-            expect(sewn, [True] * 2 + [team == climber] * 2, f"{team}'s thread on ledge {ledge + 1}")
+            sewn = [picture.has_thread(ledge, team, at) for at in [2.2, 24, 30, 53.8]]
+            has_ducked = (ledge, team) == (0, "blue")
+            expect(sewn, [True, True, not has_ducked, True], f"{team}'s thread on ledge {ledge + 1}")
 
     corners = {picture.shade_at(x, y) for x in [1, WIDTH - 1] for y in [1, HEIGHT - 1]}
     expect(corners, {"pale"}, "the linen at the corners")

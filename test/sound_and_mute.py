@@ -16,9 +16,9 @@ with open_menu("hearing.js") as tab:
     tab.click("Race a friend")
     beats = [play(tab, frames) for frames in [6, 7, 7]]
 
-    # The buses set off, snag, hoot and meet, and red delivers its fares.
+    # The buses set off, snag, hoot and meet, and deliver their fares.
     tab.click("Mute")
-    muted = play(tab, 110)
+    muted = play(tab, 120)
     assert tab.says("Red delivers")
 
     tab.click("Unmute")

@@ -21,6 +21,6 @@ with open_menu("wiping.js") as tab:
     expect_picture_back(tab, "a race")
     tab.click("Pause")
     expect_picture_back(tab, "a paused race")
-    tab.run("document.querySelector('dialog button').click(); runFrames(900, 100)")
+    tab.run("document.querySelector('dialog button').click(); runFrames(1000, 100)")
     assert tab.run("document.body.innerText.includes('Save the sampler')")
     expect_picture_back(tab, "the finished sampler")

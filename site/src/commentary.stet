@@ -81,5 +81,6 @@ pub fn scorecard(contest: Contest) -> List<ScoreLine> {
 }
 
 fn takings(round: Round, team: Team) -> Text {
-  if round.bus(team).is_unpicked { "unpicked" } else { "{delivered(round, team)}" }
+  fares = delivered(round, team)
+  if round.bus(team).unpicked_at is none { "{fares}" } else { "{fares} (unpicked)" }
 }

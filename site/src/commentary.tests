@@ -1,5 +1,6 @@
 import ./rules/contest { Seats }
 import ./rules/driver
+import ./rules/racing { meadow }
 
 fn played_out(seats: Seats) -> Contest {
   var contest = Contest(12, seats)
@@ -23,3 +24,9 @@ test "the verdict speaks to a person who wins alone" {
 }
 
 expect verdict(Contest(12, Seats {})) == "A tie, at 0 each"
+
+test "the scorecard gives a rethreaded bus's fares" {
+  contest = meadow().moments().pop() else panic("a race takes time")
+  expect scorecard(contest)[0]
+    == ScoreLine { ledge: "Goat Meadow", red: "12", blue: "5 (unpicked)" }
+}

@@ -68,8 +68,8 @@ test "the words and the gilded figure follow the right of way" {
 
 // Each bus spills its first fare at a rockfall, and has two more near the middle. Blue reaches one
 // gold passenger before they meet. Red takes 4 in gold and 2 more, spills 3, and picks up its
-// last 3.
-test "when neither gives way, blue is unpicked and only red scores" {
+// last 3. Once it's rethreaded, blue takes 2, spills them and takes 3.
+test "when neither gives way, blue is unpicked and scores only what it collects afterward" {
   set_time_limit(120s)
   tab = open_game()
   wait(7s)
@@ -77,11 +77,11 @@ test "when neither gives way, blue is unpicked and only red scores" {
   wait(1s)
   expect tab.texts(role(:status)) == ["Blue is unpicked, and loses its fares."]
   expect figures(tab, "blue")[1..] == ["0", "0"]
-  wait(4500ms)
-  expect tab.texts(role(:status)) == ["Red delivers 8 fares, and Blue 0."]
+  wait(6500ms)
+  expect tab.texts(role(:status)) == ["Red delivers 8 fares, and Blue 3."]
   wait(2s)
   expect tab.texts(css("h2")) == ["Granny Knot Bend 2 of 6"]
-  expect figures(tab, "red") == ["0.0", "0", "8"] and figures(tab, "blue") == ["0.0", "0", "0"]
+  expect figures(tab, "red") == ["0.0", "0", "8"] and figures(tab, "blue") == ["0.0", "0", "3"]
 }
 
 // Blue keeps its 2, misses the gold, takes 2, spills 3 and takes 3.

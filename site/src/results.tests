@@ -21,15 +21,28 @@ fn figure_at(tab: BrowserTab, centre: Point, size: F64, thread: Shade) -> Text {
     .join(" ")
 }
 
+const six = ".###. #.... #.... ####. #...# #...# .###."
 const seven = "##### ....# ...#. ..#.. .#... .#... .#..."
-const eight = ".###. #...# #...# .###. #...# #...# .###."
 const nine = ".###. #...# #...# .#### ....# ....# .###."
 
-// Nobody presses, so every meeting is a tie, and the bus that's going downhill is unpicked.
+// The tenths of a second between presses, with which both dodge the first ledge's rockfalls, and
+// blue ducks just in time to earn 6.
+const dare = [
+  (38, "a"), (0, "l"), (11, "a"), (1, "l"), (18, "l"), (10, "l"), (10, "a"), (7, "l"), (4, "a"),
+  (7, "l"),
+]
+
+// Nobody presses after that, so every later meeting is a tie, and the bus that's going downhill is
+// unpicked.
 test "a whole match ends in a sampler and a scorecard, and then another can begin" {
   set_time_limit(5m)
   tab = open_game()
   tab.resize(480, 320)
+  for (tenths, key) in dare {
+    wait(100ms * tenths)
+    tab.press(key)
+  }
+
   wait(80s)
   expect becomes_true(10s, () => tab.is_visible("Race again"))
   tab.resize(2200, 2030)
@@ -38,24 +51,24 @@ test "a whole match ends in a sampler and a scorecard, and then another can begi
 
   expect tab.texts(css("tr")) == [
     "Ledge Red Blue",
-    "Goat Meadow 8 unpicked",
-    "Granny Knot Bend unpicked 9",
-    "The Pocket 4 unpicked",
-    "Running Scree unpicked 4",
-    "The Tangle 6 unpicked",
-    "Needle's Eye unpicked 4",
+    "Goat Meadow 12 16",
+    "Granny Knot Bend 1 (unpicked) 9",
+    "The Pocket 7 3 (unpicked)",
+    "Running Scree 1 (unpicked) 4",
+    "The Tangle 6 0 (unpicked)",
+    "Needle's Eye 0 (unpicked) 4",
   ]
-  expect tab.texts(css("h2")) == ["Red wins, 18 to 17"]
+  expect tab.texts(css("h2")) == ["Blue wins, 36 to 27"]
   bends =
     Leg.all[..5].map(leg => shade(colour_on_cloth(tab, camera.whole_sampler, hairpin(leg)[10])))
-  expect bends == [:red, :blue, :red, :blue, :red]
-  expect figure_at(tab, on_road(:meadow, 56_000).moved(0.0, -80.0), 5.2, :red) == eight
+  expect bends == [:blue, :blue, :red, :blue, :red]
+  expect figure_at(tab, on_road(:pocket, 56_000).moved(0.0, -80.0), 5.2, :red) == seven
   expect figure_at(tab, on_road(:granny, 0).moved(0.0, -80.0), 5.2, :blue) == nine
 
   // These are the last figures of the two totals, and the winner's crown.
-  expect figure_at(tab, Point(637.0, 1790.0), 9.0, :red) == eight
-  expect figure_at(tab, Point(857.0, 1790.0), 9.0, :blue) == seven
-  expect shade(colour_on_cloth(tab, camera.whole_sampler, Point(610.0, 1744.0))) == :gold
+  expect figure_at(tab, Point(637.0, 1790.0), 9.0, :red) == seven
+  expect figure_at(tab, Point(857.0, 1790.0), 9.0, :blue) == six
+  expect shade(colour_on_cloth(tab, camera.whole_sampler, Point(830.0, 1744.0))) == :gold
 
   // The browser encodes the picture in real time, so only the test's own limit can bound this wait.
   tab.click("Save the sampler")

@@ -67,14 +67,18 @@ test "a snag leaves a gap in the thread" {
   expect seen_at(tab, 8500, 4.0) == :red and seen_at(tab, 10_060, 4.0) == :pale
 }
 
-// With nobody pressing, blue is unpicked at 29,800 after about 7.3 seconds.
-test "an unpicked bus bursts into fluff, and leaves only its outline" {
+// With nobody pressing, blue is unpicked at 29,800 after about 7.1 seconds.
+test "an unpicked bus bursts into fluff, and leaves only its outline until it's rethreaded" {
   set_time_limit(120s)
   tab = open_game()
   wait(7600ms)
   air = List.filled_by(80, i => 26_000 + 100 * i)
   expect air.count(place => seen_at(tab, place, 66.0) == :blue) >= 3
-  wait(3500ms)
+  wait(500ms)
+  expect seen_at(tab, 30_000, 14.0) != :blue
+  wait(300ms)
+  expect seen_at(tab, 30_000, 14.0) == :blue
+  wait(2700ms)
   expect air.count(place => seen_at(tab, place, 66.0) == :blue) == 0
   expect seen_at(tab, 29_800, 23.0) == :pale
 }

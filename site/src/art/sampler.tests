@@ -34,13 +34,14 @@ test "the finished sampler holds both threads on every ledge, and shows where ea
   }
 }
 
-// An upright phone has room for the ledge below. Blue was unpicked there after 26,200.
-test "the last ledge's threads show through the tissue paper, as far as each bus came" {
+// An upright phone has room for the ledge below. Blue was unpicked there after 26,200, and
+// rethreaded.
+test "the last ledge's threads show through the tissue paper" {
   set_time_limit(5m)
   var game = Follower(device: :phone)
   game.run_until(contest => contest.leg() == :granny and contest.phase == :racing)
   for team in Team.all {
     is_sewn = [4000, 24_000, 31_000].map(at => tint(thread_at(game, :meadow, team, at), team) > 30)
-    expect is_sewn == [true, true, team == :red]
+    expect is_sewn == [true, true, true]
   }
 }

@@ -1,4 +1,4 @@
-// One bus: how it drives, dives, snags and squeezes by. Time passes in ticks.
+// One bus: how it drives, dives, snags, squeezes by and is rethreaded. Time passes in ticks.
 import ./ledge { Ledge, Obstacle, Side, ledge_length, one_stitch, run_up }
 import ./tip { Tip }
 
@@ -11,6 +11,7 @@ pub const top_speed = 38
 
 pub const stall_ticks = 120
 pub const fares_spilled = 3
+const grace_ticks = ticks_a_second * 6 / 10
 
 // Even at top speed, a driver has over a third of a second in which to dodge an obstacle.
 claim top_speed * ticks_a_second < 3 * run_up
@@ -32,12 +33,17 @@ pub type Bus {
   pub readonly team: Team,
   pub readonly travelled: Int = 0,
   pub readonly side: Side = :front,
-  // The length of the unbroken stitch, which is how far it has come since it last dived or snagged.
+  // The length of the unbroken stitch, which is how far it has come since it last dived, snagged
+  // or was rethreaded.
   pub readonly stitch: Int = 0,
   pub readonly fares: Int = 0,
   // The ticks for which a snag will still hold it.
   pub readonly stall: Int = 0,
   pub readonly is_unpicked: Bool = false,
+  // How far it had travelled when it was unpicked, even if it has been rethreaded since.
+  pub readonly unpicked_at: Int? = none,
+  // A bus that has just been rethreaded squeezes by everything for this many more ticks.
+  pub readonly grace: Size = 0,
   // How far it had travelled each time that it went through the cloth.
   pub readonly holes: List<Int> = [],
   // What it has snagged on, and how far it had travelled each time.
@@ -50,9 +56,15 @@ pub type Bus {
 }
   claim 0 <= @stitch <= @travelled <= ledge_length
   claim @fares >= 0 and 0 <= @stall <= stall_ticks
-  claim if @is_unpicked { @fares == 0 }
-  // The thread is drawn from the holes and the breaks, and a driver judges the rival by it.
-  claim @stitch == @travelled - max(@holes.last() else 0, @breaks.last() else 0)
+  claim if @is_unpicked {
+    @fares == 0 and @unpicked_at == @travelled and @travelled < ledge_length
+  }
+  // The thread is drawn from the holes, the breaks and the tuft, and a driver judges the rival by
+  // it.
+  claim @travelled - @stitch == max(
+    max(@holes.last() else 0, @breaks.last() else 0),
+    if @is_unpicked { 0 } else { @unpicked_at else 0 },
+  )
   claim (@side == :front) == (@holes.size % 2 == 0)
 
 pub fn Bus.new(team: Team) -> Bus { Bus { team } }
@@ -82,7 +94,8 @@ pub fn Bus.plunge(edit self) {
 }
 
 // Drives on for one tick. An obstacle holds a bus up just once, and then it scrapes past. A bus
-// that meets one while it's close to its rival squeezes by, and is never held up by that one.
+// that meets one while it's close to its rival, or has just been rethreaded, squeezes by, and is
+// never held up by that one.
 pub fn Bus.drive(edit self, ledge: Ledge, is_close: Bool = false) {
   claim 0 <= @travelled - old @travelled <= top_speed
   claim @team == old @team and @side == old @side and @is_unpicked == old @is_unpicked
@@ -98,13 +111,15 @@ pub fn Bus.drive(edit self, ledge: Ledge, is_close: Bool = false) {
   claim @fares == if @stall > old @stall { max(old @fares - 3, 0) } else { old @fares }
 
   if not @is_racing() { return }
+  may_squeeze = is_close or @grace > 0
+  if @grace > 0 { @grace -= 1 }
   if @stall > 0 {
     @stall -= 1
     return
   }
 
   if @obstacle_hit(ledge) is some(obstacle) {
-    if not is_close {
+    if not may_squeeze {
       @snag_on(obstacle)
       return
     }
@@ -143,6 +158,20 @@ pub fn Bus.take_tip(edit self, fares: Size) {
 }
 
 pub fn Bus.unpick(edit self) {
+  require @is_racing()
+
   @is_unpicked = true
+  @unpicked_at = @travelled
   @fares = 0
+}
+
+pub fn Bus.rethread(edit self) {
+  require @is_unpicked
+
+  if @side == :back { @holes.push(@travelled) }
+  @is_unpicked = false
+  @side = :front
+  @stitch = 0
+  @stall = 0
+  @grace = grace_ticks
 }

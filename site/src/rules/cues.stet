@@ -51,7 +51,7 @@ fn of_bus(before: Round, after: Round, team: Team) -> List<Cue> {
   if tip > 0 { cues.push(:tipped(team, tip)) }
   if now.is_unpicked and not was.is_unpicked { return cues + [:unpicked(team, aboard)] }
 
-  if now.holes.size > was.holes.size { cues.push(:plunged(team, now.side)) }
+  if after.press_count(team) > before.press_count(team) { cues.push(:plunged(team, now.side)) }
   if tip == 0 and now.side != was.side and is_threatened(before, team, close_shave) {
     cues.push(:ducked_late(team))
   }

@@ -23,7 +23,7 @@ fn first_round(blue_ducks_at: Int?) -> List<Cue> {
 test "a head-on meeting is told in order, and each thing once" {
   expect first_round(none).filter(cue => cue is not :boarded(_, _)) == [
     :counted, :counted, :set_off, :snagged(:red, 1), :snagged(:blue, 1), :hooted(:red),
-    :unpicked(:blue, 4), :snagged(:red, 3), :arrived(:red),
+    :unpicked(:blue, 4), :snagged(:red, 3), :snagged(:blue, 2), :arrived(:red), :arrived(:blue),
   ]
 }
 

@@ -30,7 +30,7 @@ test "even the gentlest driver beats a bus whose button is never pressed" {
 
 test "the gentle driver sometimes blunders, and the ruthless one doesn't hit the scenery" {
   rounds = season(:mabel, :bobbin)
-  expect rounds.any(round => round.red.is_unpicked)
+  expect rounds.any(round => round.red.unpicked_at is not none)
   expect rounds.any(round => not round.red.snags.is_empty())
   expect season(:bobbin, :bobbin).all(round => round.red.snags + round.blue.snags == [])
 }

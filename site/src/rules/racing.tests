@@ -23,8 +23,8 @@ pub fn Race.moments(self) -> List<Contest> {
   var moments = List<Contest>()
   while not contest.round().is_over() {
     for (team, presses) in [(Team.red, @red), (Team.blue, @blue)] {
-      bus = contest.round().bus(team)
-      if presses.get(bus.holes.size) is some(due) and bus.travelled >= due { contest.press(team) }
+      due = presses.get(contest.round().press_count(team)) else continue
+      if contest.round().bus(team).travelled >= due { contest.press(team) }
     }
 
     contest.tick()

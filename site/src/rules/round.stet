@@ -6,6 +6,7 @@ import ./tip { Band }
 
 pub const notice_ticks = ticks_a_second * 6 / 10
 const aftermath_ticks = ticks_a_second / 4
+pub const rethreading_ticks = ticks_a_second
 
 // When a button was pressed, the side that its bus left, and where the stitch that it ended began.
 pub data Press { team: Team, tick: Int, left: Side, stitch_start: Int }
@@ -24,6 +25,8 @@ pub type Round {
   pub readonly is_nose_to_nose: Bool = false,
   // A bus that has unpicked its rival still counts as close to it for this many more ticks.
   pub readonly aftermath: Size = 0,
+  // An unpicked bus can't be rethreaded for this many more ticks.
+  pub readonly rethreading: Size = 0,
   // The ticks and the presses so far, by which the computer's drivers time themselves.
   pub readonly clock: Int = 0,
   pub readonly presses: List<Press> = [],
@@ -40,7 +43,9 @@ pub fn Round.bus(self, team: Team) -> read Bus {
   if team == :red { @red } else { @blue }
 }
 
-pub fn Round.is_over(self) -> Bool { not @red.is_racing() and not @blue.is_racing() }
+pub fn Round.press_count(self, team: Team) -> Int { @presses.count(press => press.team == team) }
+
+pub fn Round.is_over(self) -> Bool { @red.has_arrived() and @blue.has_arrived() }
 
 // The distance between the buses' centres, which is negative once they have crossed.
 pub fn Round.gap(self) -> Int { @blue.place() - @red.place() }
@@ -83,6 +88,7 @@ fn Round.band_earned(self, team: Team) -> Band? {
 }
 
 pub fn Round.press(edit self, team: Team) {
+  claim if not old @bus(team).is_racing() { identical(self, old self) }
   claim identical(@bus(team.rival()), (old self).bus(team.rival()))
   claim @bus(team).fares
     == (old self).bus(team).fares + ((old self).band_earned(team)?.fares else 0)
@@ -99,6 +105,7 @@ pub fn Round.press(edit self, team: Team) {
   claim if old @right_of_way() != team { @right_of_way() != team }
 
   bus = @bus(team)
+  if not bus.is_racing() { return }
   @presses.push(Press {
     team,
     tick: @clock,
@@ -128,6 +135,7 @@ pub fn Round.tick(edit self) {
   holder = @right_of_way()
   is_close = @are_close()
   if @aftermath > 0 { @aftermath -= 1 }
+  if @rethreading > 0 { @rethreading -= 1 }
   is_meeting = @gap() < bus_length and @must_give_way(holder.rival())
   @is_nose_to_nose = is_meeting and @notice > 0
   if @notice > 0 {
@@ -138,13 +146,23 @@ pub fn Round.tick(edit self) {
   } else if is_meeting {
     if holder == :red { @blue.unpick() } else { @red.unpick() }
     @aftermath = aftermath_ticks
+    @rethreading = rethreading_ticks
   }
 
   @red.drive(@ledge, is_close: is_close)
   @blue.drive(@ledge, is_close: is_close)
   pick_up(edit @red, edit @waiting)
   pick_up(edit @blue, edit @waiting)
+  if @can_rethread(:red) { @red.rethread() }
+  if @can_rethread(:blue) { @blue.rethread() }
   if @right_of_way() != holder { @notice = notice_ticks }
+}
+
+// A bus waits until its rival is out of the way, so that the two never meet again.
+fn Round.can_rethread(self, team: Team) -> Bool {
+  @bus(team).is_unpicked
+    and @rethreading == 0
+    and (@gap() <= -bus_length or @bus(team.rival()).has_arrived())
 }
 
 fn pick_up(edit bus: Bus, edit waiting: List<Passenger>) {

@@ -13,13 +13,17 @@ fn run_out(edit round: Round) {
   while not round.is_over() { round.tick() }
 }
 
+fn unpicked(round: Round) -> List<Team> {
+  Team.all.filter(team => round.bus(team).unpicked_at is not none)
+}
+
 test "when nobody presses, the bus that's climbing has right of way" {
   uphill = each(Team.red, Team.blue)
   var round = open_road(uphill, [Passenger { at: middle }])
   expect round.must_give_way(uphill.rival()) and not round.must_give_way(uphill)
   run_out(edit round)
   expect round.bus(uphill).has_arrived() and round.bus(uphill).fares == 2
-  expect round.bus(uphill.rival()).is_unpicked
+  expect unpicked(round) == [uphill.rival()]
 }
 
 test "on the back, the bus that dived later is unpicked and loses its fares" {
@@ -29,7 +33,7 @@ test "on the back, the bus that dived later is unpicked and loses its fares" {
   round.press(:red)
   expect round.red.fares == 1 and round.right_of_way() == :blue
   run_out(edit round)
-  expect round.red.is_unpicked and round.red.fares == 0 and round.blue.has_arrived()
+  expect unpicked(round) == [:red] and round.red.fares == 0 and round.blue.has_arrived()
 }
 
 test "a dive at the last moment passes safely, and leaves the fare to the rival" {
@@ -37,7 +41,7 @@ test "a dive at the last moment passes safely, and leaves the fare to the rival"
   run_until_gap(edit round, 3599)
   round.press(:blue)
   run_out(edit round)
-  expect round.red.has_arrived() and round.blue.has_arrived()
+  expect unpicked(round) == []
   expect (round.red.fares, round.blue.fares) == (2, 0)
 }
 
@@ -48,7 +52,7 @@ test "popping up under the rival is a meeting, and popping up behind it isn't" {
   run_until_gap(edit round, gap)
   round.press(:blue)
   run_out(edit round)
-  expect round.blue.is_unpicked == is_unpicked and round.red.has_arrived()
+  expect unpicked(round) == if is_unpicked { [:blue] } else { [] }
 }
 
 test "a passenger in a team's colour lets the other bus go by" {
@@ -93,7 +97,7 @@ test "a driver who loses right of way at the last instant has time to give way" 
   expect round.red.is_racing() and round.gap() > bus_length - 100
   if gives_way { round.press(:red) }
   run_out(edit round)
-  expect round.red.is_unpicked == not gives_way and round.blue.has_arrived()
+  expect unpicked(round) == if gives_way { [] } else { [:red] }
 }
 
 fn run(edit round: Round, ticks: Int) {
@@ -125,7 +129,7 @@ test "a snagged bus has 0.6 seconds to give way to a rival who comes through bes
   round.tick()
   expect round.blue.is_unpicked == not gives_way
   run_out(edit round)
-  expect round.red.has_arrived() and round.blue.has_arrived() == gives_way
+  expect unpicked(round) == if gives_way { [] } else { [:blue] }
 }
 
 test "two presses at once don't stretch a wait nose to nose" {

@@ -17,7 +17,7 @@ test "a bus that dives onto its rival to miss the rockfall is unpicked at once" 
   race = Race { red: (faultless + [32_000]).sorted(), blue: laggard }
   dive = race.moments().first_where(it => it.round().red.holes.size == 5) else panic("no dive")
   expect dive.round().red.is_unpicked
-  expect race.deliveries() == (0, 2)
+  expect race.deliveries() == (2, 2)
 }
 
 test "a bus squeezes by a rockfall just after it has unpicked its rival" {

@@ -1,4 +1,3 @@
-import ./bus { Team }
 import ./contest { Contest, Seats }
 import ./racing { Race, meadow }
 
