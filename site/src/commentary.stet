@@ -45,6 +45,10 @@ fn state_of_race(round: Round) -> Text {
     if round.bus(team).is_unpicked {
       return "{colour_name(team)} is unpicked, and loses its fares."
     }
+
+    if round.bus(team).unpicked_at is not none {
+      return "{colour_name(team)} is rethreaded. Now bring the fares home."
+    }
   }
 
   if not round.may_yet_meet() { return "Safely past. Now bring the fares home." }

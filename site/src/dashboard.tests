@@ -77,7 +77,9 @@ test "when neither gives way, blue is unpicked and scores only what it collects 
   wait(1s)
   expect tab.texts(role(:status)) == ["Blue is unpicked, and loses its fares."]
   expect figures(tab, "blue")[1..] == ["0", "0"]
-  wait(6500ms)
+  wait(500ms)
+  expect tab.texts(role(:status)) == ["Blue is rethreaded. Now bring the fares home."]
+  wait(6s)
   expect tab.texts(role(:status)) == ["Red delivers 8 fares, and Blue 3."]
   wait(2s)
   expect tab.texts(css("h2")) == ["Granny Knot Bend 2 of 6"]

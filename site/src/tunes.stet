@@ -26,6 +26,7 @@ pub fn notes(cue: Cue) -> List<Note> {
     :squeezed(team) => squeak(team)
     :hooted(team) => toot(team, 0.0, 0.12) + toot(team, 0.17, 0.35)
     :unpicked(_, _) => rip()
+    :rethreaded(team) => draw_through(team)
     :arrived(team) => run_of(keynote(team) * 2.0, 3, 0.09)
     :finished => run_of(392.0, 6, 0.13) + toot(:red, 0.85, 0.15) + toot(:blue, 1.05, 0.5)
   }
@@ -74,13 +75,20 @@ fn rip() -> List<Note> {
   })
 }
 
+// A long thread is drawn up through the needle, and the bus toots to say that it's back.
+fn draw_through(team: Team) -> List<Note> {
+  [Note { pitch: keynote(team), bend: 4.0, length: 0.25 }] + toot(team, 0.25, 0.15)
+}
+
 test "every cue can be heard" (cue: Cue) {
   expect not notes(cue).is_empty()
   expect notes(cue).all(note => note.pitch * note.bend > 40.0 and note.length > 0.0)
 }
 
-test "a squeeze sounds like nothing else" (team: Team, other: Cue) {
-  expect (notes(:squeezed(team)) == notes(other)) == (other == :squeezed(team))
+test "a squeeze or a rethreading sounds like nothing else" (team: Team, other: Cue) {
+  for cue in [Cue.squeezed(team), :rethreaded(team)] {
+    expect (notes(cue) == notes(other)) == (other == cue)
+  }
 }
 
 test "a tip sounds like nothing else" (team: Team, fares: Int, other: Cue) {

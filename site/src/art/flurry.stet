@@ -40,6 +40,7 @@ pub fn Flurry.mark(edit self, cue: Cue, contest: Contest) {
     :squeezed(team) =>
       @say("Squeezed by!", above(contest, team, squeeze_height(team)), floss.of_team(team))
     :unpicked(team, lost) => @unravel(above(contest, team, 24.0), floss.of_team(team), lost)
+    :rethreaded(team) => @say("Rethreaded!", above(contest, team, 68.0), floss.of_team(team))
     :arrived(team) => @shower(above(contest, team, 40.0), floss.gold, 18, 260.0)
     :hooted(_) | :finished => return
   }

@@ -15,6 +15,7 @@ pub type Cue =
   | squeezed(team: Team)
   | hooted(team: Team)
   | unpicked(team: Team, fares_lost: Int)
+  | rethreaded(team: Team)
   | arrived(team: Team)
   | finished
 
@@ -43,6 +44,7 @@ fn is_same_beat(before: Contest, after: Contest) -> Bool {
 fn of_bus(before: Round, after: Round, team: Team) -> List<Cue> {
   (was, now) = (before.bus(team), after.bus(team))
   var cues = List<Cue>()
+  if was.is_unpicked and not now.is_unpicked { cues.push(:rethreaded(team)) }
   if now.squeezes.size > was.squeezes.size { cues.push(:squeezed(team)) }
 
   // A tip comes with a press, so it's aboard before anything else happens.

@@ -23,7 +23,8 @@ fn first_round(blue_ducks_at: Int?) -> List<Cue> {
 test "a head-on meeting is told in order, and each thing once" {
   expect first_round(none).filter(cue => cue is not :boarded(_, _)) == [
     :counted, :counted, :set_off, :snagged(:red, 1), :snagged(:blue, 1), :hooted(:red),
-    :unpicked(:blue, 4), :snagged(:red, 3), :snagged(:blue, 2), :arrived(:red), :arrived(:blue),
+    :unpicked(:blue, 4), :rethreaded(:blue), :snagged(:red, 3), :snagged(:blue, 2), :arrived(:red),
+    :arrived(:blue),
   ]
 }
 
@@ -124,6 +125,16 @@ test "a tip is told once, and is among the fares lost even in the same frame" {
     expect cues.filter(cue => cue is :ducked_late(_) | :tipped(_, _)) == [:tipped(:blue, 6)]
     loss = cues.find_where(cue => cue is :unpicked(:blue, _)) else panic("blue got by")
     expect cues[..loss + 1].sum(cue => fares_told(cue, :blue)) == 0
+  }
+}
+
+test "a bus that's rethreaded from the back is told once, and not as a press" {
+  moments = Race { red: faultless[..4] + [32_000], blue: laggard }.moments()
+  for frame_ticks in 1..=20 {
+    cues = told_in_frames(moments, frame_ticks)
+    loss = cues.find_where(cue => cue is :unpicked(:red, _)) else panic("red got by")
+    expect cues[loss..].filter(cue => cue is :rethreaded(_) | :plunged(:red, _) | :squeezed(:red))
+      == [:rethreaded(:red), :squeezed(:red)]
   }
 }
 
