@@ -4,6 +4,7 @@
 A page test can't decode a PNG, so this has Chromium save the file and then open it.
 """
 import base64
+import itertools
 import pathlib
 import tempfile
 
@@ -71,10 +72,23 @@ class Picture:
 
     def has_thread(self, ledge, team, stitches):
         """Whether a team's thread lies on a ledge, this far from the end that it set off from."""
-        across = stitches / 56 if team == "red" else 1 - stitches / 56
-        climbed = across if ledge % 2 == 0 else 1 - across
-        lane = -4 if team == "red" else 4
-        return self.shade_at(160 + 1120 * across, 1660 - 190 * ledge - 40 * climbed + lane) == team
+        return self.shade_at(*on_thread(ledge, team, stitches)) == team
+
+    def mementos(self):
+        """A star lies on its thread, and a tuft's strands reach down over the verge."""
+        for ledge, team, stitches in itertools.product(range(6), ["red", "blue"], range(4, 53, 2)):
+            x, y = on_thread(ledge, team, stitches)
+            if all(self.shade_at(x, y + down) == "gold" for down in [-5, 4]):
+                yield ledge + 1, team, stitches, "star"
+            if any(self.shade_at(x + aside, y + 16) == team for aside in range(-4, 5, 2)):
+                yield ledge + 1, team, stitches, "tuft"
+
+
+def on_thread(ledge, team, stitches):
+    across = stitches / 56 if team == "red" else 1 - stitches / 56
+    climbed = across if ledge % 2 == 0 else 1 - across
+    lane = -4 if team == "red" else 4
+    return 160 + 1120 * across, 1660 - 190 * ledge - 40 * climbed + lane
 
 
 def expect(seen, expected, what):
@@ -97,9 +111,12 @@ with open_menu() as tab:
     # unpicked at 26.2, and its thread goes on from there.
     for ledge in range(6):
         for team in ["red", "blue"]:
-            sewn = [picture.has_thread(ledge, team, at) for at in [2.2, 24, 30, 53.8]]
+            sewn = [picture.has_thread(ledge, team, at) for at in [2.2, 24, 28, 53.8]]
             has_ducked = (ledge, team) == (0, "blue")
             expect(sewn, [True, True, not has_ducked, True], f"{team}'s thread on ledge {ledge + 1}")
+
+    tufts = [(ledge, "blue" if ledge % 2 else "red", 26, "tuft") for ledge in range(2, 7)]
+    expect([*picture.mementos()], [(1, "blue", 26, "star"), *tufts], "the stars and tufts")
 
     corners = {picture.shade_at(x, y) for x in [1, WIDTH - 1] for y in [1, HEIGHT - 1]}
     expect(corners, {"pale"}, "the linen at the corners")

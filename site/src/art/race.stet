@@ -31,6 +31,7 @@ pub fn draw(pen: Pen, workbox: Workbox, leg: Leg, round: Round, depths: [F64]) {
   for team in Team.all { thread.draw(pen, leg, round.bus(team)) }
 
   obstacles(pen, workbox.rockfall, leg, round, :rockfall)
+  thread.mementos(pen, leg, [round.red, round.blue])
   passengers(pen, workbox, leg, round)
   for i, team in Team.all { bus_on_top(pen, workbox, leg, round.bus(team), depths[i]) }
   pennants.draw(pen, leg, round)

@@ -28,7 +28,7 @@ test "the finished sampler holds both threads on every ledge, and shows where ea
 
   for leg in Leg.all {
     for (team, sewn) in [(Team.red, Shade.red), (Team.blue, Shade.blue)] {
-      seen = [2200, 24_000, 27_500, 31_000, 53_800].map(at => shade(thread_at(game, leg, team, at)))
+      seen = [2200, 24_000, 27_500, 31_900, 53_800].map(at => shade(thread_at(game, leg, team, at)))
       expect seen == [sewn, sewn, if team == leg.uphill() { sewn } else { :pale }, sewn, sewn]
     }
   }

@@ -1,4 +1,5 @@
 // The thread that a bus trails along its ledge.
+import math { tau }
 import ../rules/bus { Bus, Team }
 import ../rules/course { Leg }
 import ./floss { Floss }
@@ -39,6 +40,34 @@ fn fray(pen: Pen, at: Point, colour: Floss) {
     ends = [-5.0, 0.0, 5.0].map(splay => (at.moved(side * 11.0, 0.0), at.moved(side * 5.0, splay)))
     needle.stroke(pen, ends, colour.css(), 1.5)
   }
+}
+
+// The star is the smaller, so both show if a bus is unpicked just where it was tipped.
+pub fn mementos(pen: Pen, leg: Leg, buses: [Bus]) {
+  for bus in buses {
+    distance = bus.unpicked_at else continue
+    tuft(pen, point_after(leg, bus.team, distance), floss.of_team(bus.team))
+  }
+
+  for bus in buses {
+    tip = bus.tip else continue
+    star(pen, point_after(leg, bus.team, tip.travelled))
+  }
+}
+
+fn tuft(pen: Pen, at: Point, colour: Floss) {
+  needle.sew(pen, needle.rays(at, 22, 4.0, 20.0), colour, 2.6)
+  needle.sew(pen, needle.rays(at, 13, 2.0, 13.0), colour.lighter(20), 2.2)
+  needle.french_knot(pen, at, colour, 4.5)
+}
+
+fn star(pen: Pen, at: Point) {
+  outline = List.filled_by(
+    11,
+    i => at.along(tau * (F64(i) / 10.0 - 0.25), if i % 2 == 0 { 18.0 } else { 8.0 }),
+  )
+  needle.satin(pen, outline, floss.gold.lighter(6), 0.9)
+  needle.back_stitch(pen, outline, floss.gold.darker(24), 1.4)
 }
 
 pub fn cord(pen: Pen, from: Point, to: Point, colour: Floss) {
