@@ -3,6 +3,7 @@ import fields { Fields }
 import ./rules/bus { Bus, Team }
 import ./rules/contest { Contest, delivered }
 import ./rules/course { Leg }
+import ./rules/driver { Driver }
 import ./rules/ledge { one_stitch }
 import ./rules/round { Round }
 
@@ -20,14 +21,38 @@ fn is_lone_person(contest: Contest, team: Team) -> Bool {
   contest.seats.driver(team) is none and contest.seats.driver(team.rival()) is not none
 }
 
+table Pronoun | with_is: Str | possessive: Str {
+  you         | "you're"     | "your"
+  he          | "he's"       | "his"
+  she         | "she's"      | "her"
+  bus         | "it's"       | "its"
+}
+
+table pronoun_of(driver: Driver) -> Pronoun {
+  :tack             => :he
+  :mabel or :bobbin => :she
+}
+
+// Whoever a sentence is about.
+data Subject { name: Text, pronoun: Pronoun }
+
+fn Subject.new(contest: Contest, team: Team) -> Subject {
+  person: Pronoun = if is_lone_person(contest, team) { :you } else { :bus }
+  pronoun = contest.seats.driver(team).map(pronoun_of) else person
+  Subject { name: driver_name(contest, team), pronoun }
+}
+
+fn Subject.verb(self, after_you: Str, after_name: Str) -> Text {
+  if @pronoun == :you { after_you } else { after_name }
+}
+
 pub fn stitch_length(bus: Bus) -> Text { (F64(bus.stitch) / F64(one_stitch)).to_fixed(1) }
 
 pub fn remark(contest: Contest) -> Text {
-  round = contest.round()
   match contest.phase {
     :countdown(_) => advice(contest.leg())
-    :racing => state_of_race(round)
-    :resting(_) | :over => "Red delivers {delivered(round, :red).with_noun("fare", "fares")}, and Blue {delivered(round, :blue)}."
+    :racing => state_of_race(contest)
+    :resting(_) | :over => deliveries(contest)
   }
 }
 
@@ -40,27 +65,43 @@ table advice(leg: Leg) -> Str {
   :summit => "The last ledge, and the richest. Hold your nerve."
 }
 
-fn state_of_race(round: Round) -> Text {
-  for team in Team.all {
-    if round.bus(team).is_unpicked {
-      return "{colour_name(team)} is unpicked, and loses its fares."
-    }
+fn state_of_race(contest: Contest) -> Text {
+  round = contest.round()
+  if round.may_yet_meet() { return outlook(contest) }
+  team = Team.all.first_where(it => round.bus(it).unpicked_at is not none)
+    else return "Safely past. Now bring the fares home."
 
-    if round.bus(team).unpicked_at is not none {
-      return "{colour_name(team)} is rethreaded. Now bring the fares home."
-    }
+  loser = Subject(contest, team)
+  loser_is = "{loser.name} {loser.verb("are", "is")}"
+  if round.bus(team).is_unpicked {
+    "{loser_is} unpicked, and {loser.verb("lose", "loses")} {loser.pronoun.possessive} fares."
+  } else {
+    "{loser_is} rethreaded. Now bring the fares home."
   }
+}
 
-  if not round.may_yet_meet() { return "Safely past. Now bring the fares home." }
-  holder = round.right_of_way()
-  reason = if round.red.stitch == round.blue.stitch { ", as it's going uphill" } else { "" }
-  outlook = if round.must_give_way(holder.rival()) {
-    "{colour_name(holder.rival())} must give way!"
+fn outlook(contest: Contest) -> Text {
+  round = contest.round()
+  team = round.right_of_way()
+  (holder, rival) = (Subject(contest, team), Subject(contest, team.rival()))
+  is_tie = round.red.stitch == round.blue.stitch
+  reason = if is_tie { ", as {holder.pronoun.with_is} going uphill" } else { "" }
+  warning = if round.must_give_way(team.rival()) {
+    "{rival.name} must give way!"
+  } else if holder.pronoun == :you or rival.pronoun == :you {
+    "You're on opposite sides."
   } else {
     "They're on opposite sides."
   }
 
-  "{colour_name(holder)} has right of way{reason}. {outlook}"
+  "{holder.name} {holder.verb("have", "has")} right of way{reason}. {warning}"
+}
+
+fn deliveries(contest: Contest) -> Text {
+  (red, blue) = (Subject(contest, :red), Subject(contest, :blue))
+  red_fares = delivered(contest.round(), :red).with_noun("fare", "fares")
+  blue_fares = delivered(contest.round(), :blue)
+  "{red.name} {red.verb("deliver", "delivers")} {red_fares}, and {blue.name} {blue_fares}."
 }
 
 pub fn verdict(contest: Contest) -> Text {

@@ -30,3 +30,40 @@ test "the scorecard gives a rethreaded bus's fares" {
   expect scorecard(contest)[0]
     == ScoreLine { ledge: "Goat Meadow", red: "12", blue: "5 (unpicked)" }
 }
+
+// All that's said in a match in which nobody presses.
+fn remarks(rival: Driver, pattern: u32 = 12) -> Set<Text> {
+  var contest = Contest(pattern, Seats { blue: rival }), said = Set<Text>()
+  while contest.phase != :over {
+    contest.tick()
+    said.add(remark(contest))
+  }
+
+  said
+}
+
+test "against the computer, the commentary never says Red or Blue" {
+  for driver in Driver.all {
+    for words in remarks(driver) {
+      expect not words.contains("Red") and not words.contains("Blue")
+    }
+  }
+}
+
+test "the commentary speaks to a person who plays alone" {
+  said = remarks(:tack)
+  expect said.has("You have right of way, as you're going uphill. Mr Tack must give way!")
+  expect said.has("You have right of way. Mr Tack must give way!")
+  expect said.has("Mr Tack has right of way. You're on opposite sides.")
+  expect said.has("You deliver 1 fare, and Mr Tack 19.")
+  expect remarks(:bobbin).has("You are unpicked, and lose your fares.")
+  expect remarks(:bobbin).has("You are rethreaded. Now bring the fares home.")
+}
+
+test "a computer driver is he or she, and is unpicked and rethreaded like anyone" {
+  expect remarks(:tack).has("Mr Tack has right of way, as he's going uphill. You must give way!")
+  said = remarks(:mabel, pattern: 1)
+  expect said.has("Aunt Mabel has right of way, as she's going uphill. You must give way!")
+  expect said.has("Aunt Mabel is unpicked, and loses her fares.")
+  expect said.has("Aunt Mabel is rethreaded. Now bring the fares home.")
+}

@@ -44,7 +44,7 @@ dd :global(svg) { width: 0.7em; height: 0.7em; margin-right: 0.15em; vertical-al
 }
 
 @media (max-width: 68rem), (max-height: 30rem) {
-  .dashboard { grid-template-rows: 4rem; grid-template-columns: 1fr minmax(0, 0.75fr) 1fr; column-gap: 0.4rem; padding: 0.4rem 0.5rem; font-size: 0.8rem }
+  .dashboard { grid-template-rows: 4rem; grid-template-columns: 1fr minmax(0, 1fr) 1fr; column-gap: 0.4rem; padding: 0.4rem 0.5rem; font-size: 0.8rem }
   .cab { gap: 0.3rem }
   .cab .patch { flex-basis: 6.2rem; font-size: 0.9rem }
   .patch small, dt, kbd, h2 small { font-size: 0.72rem }
