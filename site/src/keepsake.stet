@@ -1,5 +1,6 @@
 // Offers the finished sampler as a picture to keep.
 import browser
+import ./art/camera { View }
 import ./art/layout { cloth_height, cloth_width }
 import ./art/patch { Patch }
 import ./art/point { Point }
@@ -27,8 +28,10 @@ fn download() -> Bool {
   claim before sampler.draw(_, _, sewn, _, veiled, _) { sewn == game.contest and veiled == 0.0 }
 
   name = "right-of-stitch-{game.contest.seed}.png"
-  picture = Patch(Point(0.0, 0.0), Point(cloth_width, cloth_height), detail, pen => {
-    sampler.draw(pen, Workbox(detail), game.contest, race.surfaced, 0.0)
+  (corner, size) = (Point(0.0, 0.0), Point(cloth_width, cloth_height))
+  whole_cloth = View { corner, far_corner: size, pixel: 1.0 / detail }
+  picture = Patch(corner, size, detail, pen => {
+    sampler.draw(pen, Workbox(detail), game.contest, race.surfaced, 0.0, whole_cloth)
   })
 
   png = (await picture.canvas.blob("image/png")) else return false

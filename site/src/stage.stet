@@ -52,7 +52,7 @@ fn run(canvas: HTMLCanvasElement) {
     // A paused race or a finished sampler isn't drawn over and over.
     if frame == shown and not was_wiped { continue }
     if was_wiped or workbox.detail != detail_needed() { workbox = Workbox(detail_needed()) }
-    frame.scene.draw(pen, workbox, frame.contest, frame.size)
+    frame.scene.draw(pen, workbox, frame.contest, frame.size, pixel_ratio())
     mark(pen)
     shown = frame
   }

@@ -32,3 +32,17 @@ function inspect({ line, font, textAlign, transform }) {
 }
 
 const read = pattern => written.filter(({ line }) => pattern.test(line[0])).map(inspect);
+
+// Each line's size, and the box that its letters fill, in the page's pixels.
+const measure = () => written.map(({ line: [words, x, y, widest], font, textAlign, transform }) => {
+  const pen = Object.assign(new OffscreenCanvas(1, 1).getContext("2d"), { font, textAlign });
+  const ink = pen.measureText(words), squeeze = Math.min((widest ?? Infinity) / ink.width, 1);
+  const canvas = document.querySelector("canvas");
+  const toPage = new DOMMatrix().scale(canvas.clientWidth / canvas.width).multiply(transform);
+  const corner = (across, down) => toPage.transformPoint({ x: x + across * squeeze, y: y + down });
+  const { x: left, y: top } = corner(-ink.actualBoundingBoxLeft, -ink.actualBoundingBoxAscent);
+  const { x: right, y: bottom } = corner(ink.actualBoundingBoxRight, ink.actualBoundingBoxDescent);
+  const size = font.match(/([\d.]+)px/)[1] * toPage.d;
+  const isInView = left >= 0 && top >= 0 && right <= canvas.clientWidth && bottom <= canvas.clientHeight;
+  return { words, size, left, top, right, bottom, isInView };
+});

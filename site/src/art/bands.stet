@@ -5,13 +5,13 @@ import ../rules/course { Leg }
 import ../rules/ledge { one_stitch }
 import ../rules/round { Round }
 import ../rules/tip { Band }
+import ./camera { View }
 import ./floss { Floss }
 import ./layout { on_road }
 import ./needle { Pen }
 import ./point { Point }
 
 const shown_from = 10 * one_stitch
-const figure_size = 24.0
 
 table ribbon(band: Band) -> Floss {
   :inner  => Floss(22, 95, 66)
@@ -19,16 +19,16 @@ table ribbon(band: Band) -> Floss {
   :outer  => Floss(165, 55, 74)
 }
 
-pub fn draw(pen: Pen, leg: Leg, round: Round) {
+pub fn draw(pen: Pen, leg: Leg, round: Round, view: View) {
   for team in Team.all {
     if round.offers_tip(team) and round.road() <= shown_from {
-      lay_ahead_of(pen, leg, round.bus(team.rival()))
+      lay_ahead_of(pen, leg, round.bus(team.rival()), view.legible(24.0))
     }
   }
 }
 
 // A ribbon is sheer where the buses drive. Its figure hangs below the road, where nothing hides it.
-fn lay_ahead_of(pen: Pen, leg: Leg, bus: Bus) {
+fn lay_ahead_of(pen: Pen, leg: Leg, bus: Bus, figure_size: F64) {
   nose = bus.travelled + bus_length / 2
   pen.font = "bold {figure_size}px Georgia, serif"
   pen.text_align = :center

@@ -67,6 +67,21 @@ pub fn Shot.corner(self, screen: Point) -> Point {
   )
 }
 
+// The part of the cloth that a screen shows, and the width on the cloth of one of the page's pixels.
+pub data View { corner: Point, far_corner: Point, pixel: F64 }
+
+// `screen` is in the canvas's own pixels, of which there are `pixel_ratio` to one of the page's.
+pub fn Shot.view(self, screen: Point, pixel_ratio: F64) -> View {
+  (scale, corner) = (@scale(screen), @corner(screen))
+  far_corner = corner.moved(screen.x / scale, screen.y / scale)
+  View { corner, far_corner, pixel: pixel_ratio / scale }
+}
+
+// Lettering of this size is enlarged if it would be too small to read.
+pub fn View.legible(self, size: F64, least_pixels: F64 = 11.0) -> F64 {
+  max(size, least_pixels * @pixel)
+}
+
 // A view stays on the cloth if it fits there, and otherwise has the cloth in its middle.
 fn start(centre: F64, seen: F64, whole: F64) -> F64 {
   if seen >= whole { (whole - seen) / 2.0 } else { (centre - seen / 2.0).clamp(0.0, whole - seen) }

@@ -3,12 +3,23 @@ import browser
 import ../rules/bus { Bus }
 import ../rules/course { Leg }
 import ../rules/round { Round }
+import ./camera { View }
 import ./floss { Floss }
 import ./layout { on_road }
 import ./needle { Pen }
 import ./patch { placed }
 import ./point { Point, shape }
 import ./thread
+
+// A pennant's lower edge is this high above the road. Its other sizes grow on a small screen.
+const hem_height = 60.0
+const length = 128.0
+const breadth = 24.0
+const letter_size = 14.0
+
+fn enlargement(view: View) -> F64 { view.legible(letter_size) / letter_size }
+
+fn pole_height(view: View) -> F64 { hem_height + 2.0 + breadth * enlargement(view) }
 
 // The stitch that has right of way is laid on gold, whichever side of the cloth it's on.
 pub fn gild_longer_stitch(pen: Pen, leg: Leg, round: Round) {
@@ -21,7 +32,7 @@ pub fn gild_longer_stitch(pen: Pen, leg: Leg, round: Round) {
   needle.stroke(pen, [(from, to)], floss.gold.lighter(8).css(0.9), 13.0)
 }
 
-pub fn draw(pen: Pen, leg: Leg, round: Round) {
+pub fn draw(pen: Pen, leg: Leg, round: Round, view: View) {
   // On any ledge and at any distance, the pennants fly for as long as the buses may yet meet.
   spec loser = round.right_of_way().rival()
   claim if round.may_yet_meet() {
@@ -33,36 +44,51 @@ pub fn draw(pen: Pen, leg: Leg, round: Round) {
   }
 
   // A pennant never says what isn't so.
-  claim before fly(_, _, bus, words, _, _) {
+  claim before fly(_, _, bus, words, _, _, _) {
     (words == "RIGHT OF WAY" and round.right_of_way() == bus.team)
       or (words == "GIVE WAY!" and round.must_give_way(bus.team))
   }
 
   if not round.may_yet_meet() { return }
   holder = round.right_of_way()
-  fly(pen, leg, round.bus(holder), "RIGHT OF WAY", floss.gold.lighter(10), floss.ink)
-  placed(pen, on_road(leg, round.bus(holder).place()).moved(0.0, -86.0), () => crown(pen))
+  fly(pen, leg, round.bus(holder), "RIGHT OF WAY", floss.gold.lighter(10), floss.ink, view)
+  placed(pen, on_road(leg, round.bus(holder).place()).moved(0.0, -pole_height(view)), () => {
+    pen.scale(enlargement(view), enlargement(view))
+    crown(pen)
+  })
+
   if round.must_give_way(holder.rival()) {
-    fly(pen, leg, round.bus(holder.rival()), "GIVE WAY!", floss.ink, floss.snow)
+    fly(pen, leg, round.bus(holder.rival()), "GIVE WAY!", floss.ink, floss.snow, view)
   }
 }
 
-// A pennant streams out behind its bus, so the two don't overlap before the buses meet.
-fn fly(pen: Pen, leg: Leg, bus: Bus, words: Str, cloth: Floss, letters: Floss) {
-  behind = if bus.team == :red { -1.0 } else { 1.0 }
+// A pennant streams out behind its bus, so the two don't overlap before the buses meet. Where that
+// would take it off the screen, it slides forward over its pole.
+fn fly(pen: Pen, leg: Leg, bus: Bus, words: Str, cloth: Floss, letters: Floss, view: View) {
+  foot = on_road(leg, bus.place())
+  pole = (foot.moved(0.0, -46.0), foot.moved(0.0, -pole_height(view)))
+  needle.sew(pen, [pole], floss.of_team(bus.team), 3.0 * enlargement(view))
+
+  room = (length + 3.0) * enlargement(view)
+  (behind, hoist) = match bus.team {
+    :red => (-1.0, max(foot.x, view.corner.x + room))
+    :blue => (1.0, min(foot.x, view.far_corner.x - room))
+  }
+
   flutter = 2.5 * (F64(bus.travelled) / 350.0).sin()
-  outline = shape([(0, -84), (128, -84), (119, -72), (128, -60), (0, -60), (0, -84)])
-    .map(corner => Point(corner.x * behind, corner.y + flutter * corner.x / 128.0))
-  placed(pen, on_road(leg, bus.place()), () => {
+  outline = [(0.0, 1.0), (1.0, 1.0), (0.93, 0.5), (1.0, 0.0), (0.0, 0.0), (0.0, 1.0)].map(
+    ((out, up)) => Point(out * length * behind, out * flutter - up * breadth)
+  )
+  placed(pen, Point(hoist, foot.y - hem_height), () => {
+    pen.scale(enlargement(view), enlargement(view))
     needle.trace_outline(pen, outline)
     pen.fill_style = cloth.css()
     pen.fill()
     needle.back_stitch(pen, outline, cloth.darker(18), 1.6)
-    needle.sew(pen, [(Point(0.0, -46.0), Point(0.0, -86.0))], floss.of_team(bus.team), 3.0)
-    pen.font = "bold 14px Georgia, serif"
+    pen.font = "bold {letter_size}px Georgia, serif"
     pen.text_align = :center
     pen.fill_style = letters.css()
-    pen.fill_text(words, 61.0 * behind, flutter / 2.0 - 67.0, 106)
+    pen.fill_text(words, 61.0 * behind, flutter / 2.0 - 7.0, 106)
   })
 }
 

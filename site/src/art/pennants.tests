@@ -10,10 +10,14 @@ type Sign = gold_pennant | dark_pennant | crown
 // Fluff can drift across any one point, so it takes two out of three to make a pennant.
 fn signs_over(game: Follower, team: Team) -> List<Sign> {
   var signs = List<Sign>()
-  hem = [500, 1000, 1500].map(distance => game.seen_behind(team, distance, 63.5))
+  growth = enlargement(game.shot.view(game.canvas, 1.0))
+  hem = [500, 1000, 1500].map(distance => game.seen_behind(team, distance, 60.0 + 3.5 * growth))
   if hem.count(shade => shade == :gold) >= 2 { signs.push(:gold_pennant) }
   if hem.count(shade => shade == :dark) >= 2 { signs.push(:dark_pennant) }
-  if [91.0, 96.0].any(height => game.seen_behind(team, 0, height) == :gold) { signs.push(:crown) }
+  if [31.0, 36.0].any(height => game.seen_behind(team, 0, 60.0 + height * growth) == :gold) {
+    signs.push(:crown)
+  }
+
   signs
 }
 

@@ -7,6 +7,7 @@ import ../rules/passenger { Passenger }
 import ../rules/round { Round }
 import ./bands
 import ./bulge
+import ./camera { View }
 import ./figures
 import ./floss
 import ./layout { on_road, slope }
@@ -19,14 +20,14 @@ import ./workbox { Workbox }
 // A bus's depth runs from 0 on the front to 1 on the back, and there's one for each team.
 pub const surfaced: List<F64> = [0.0, 0.0]
 
-pub fn draw(pen: Pen, workbox: Workbox, leg: Leg, round: Round, depths: [F64]) {
+pub fn draw(pen: Pen, workbox: Workbox, leg: Leg, round: Round, depths: [F64], view: View) {
   claim pennants.draw(leg: leg, round: round) called
   claim pennants.gild_longer_stitch(leg: leg, round: round) called
 
   obstacles(pen, workbox.knot, leg, round, :knot)
   for i, team in Team.all { bus_beneath(pen, workbox, leg, round.bus(team), depths[i]) }
 
-  bands.draw(pen, leg, round)
+  bands.draw(pen, leg, round, view)
   pennants.gild_longer_stitch(pen, leg, round)
   for team in Team.all { thread.draw(pen, leg, round.bus(team)) }
 
@@ -34,7 +35,7 @@ pub fn draw(pen: Pen, workbox: Workbox, leg: Leg, round: Round, depths: [F64]) {
   thread.mementos(pen, leg, [round.red, round.blue])
   passengers(pen, workbox, leg, round)
   for i, team in Team.all { bus_on_top(pen, workbox, leg, round.bus(team), depths[i]) }
-  pennants.draw(pen, leg, round)
+  pennants.draw(pen, leg, round, view)
 }
 
 fn obstacles(pen: Pen, picture: Patch, leg: Leg, round: Round, hazard: Hazard) {

@@ -4,8 +4,9 @@ import ../rules/contest { Contest, delivered, rest_ticks }
 import ../rules/course { Leg }
 import ../rules/ledge { ledge_length }
 import ../rules/round { Round }
+import ./camera { View }
 import ./floss
-import ./layout { cloth_height, cloth_width, hairpin, on_road }
+import ./layout { cloth_width, hairpin, on_road }
 import ./lettering
 import ./needle { Pen }
 import ./patch { placed }
@@ -17,21 +18,20 @@ import ./veil
 import ./workbox { Workbox }
 
 // `depths` are those of the buses in the latest round, around which a veil may hide the rest.
-// Nothing needs to be drawn below `bottom`.
 pub fn draw(
   pen: Pen,
   workbox: Workbox,
   contest: Contest,
   depths: [F64],
   veiled: F64,
-  bottom: F64 = cloth_height,
+  view: View,
 ) {
   workbox.cloth.draw(pen)
   for index, round in contest.rounds[..contest.index] {
-    is_in_view = hairpin(Leg.all[index]).any(point => point.y < bottom)
+    is_in_view = hairpin(Leg.all[index]).any(point => point.y < view.far_corner.y)
     if not (round.is_over() and is_in_view) { continue }
     outcome(pen, Leg.all[index], round, 1.0)
-    race.draw(pen, workbox, Leg.all[index], round, race.surfaced)
+    race.draw(pen, workbox, Leg.all[index], round, race.surfaced, view)
   }
 
   veil.draw(pen, contest.leg(), veiled)
@@ -40,7 +40,7 @@ pub fn draw(
     outcome(pen, contest.leg(), contest.round(), sewn)
   }
 
-  race.draw(pen, workbox, contest.leg(), contest.round(), depths)
+  race.draw(pen, workbox, contest.leg(), contest.round(), depths, view)
   if contest.phase == :over { dedication(pen, contest) }
 }
 

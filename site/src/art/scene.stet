@@ -34,7 +34,7 @@ pub fn Scene.advance(edit self, contest: Contest, cues: [Cue], seconds: F64) {
   }
 }
 
-pub fn Scene.draw(self, pen: Pen, workbox: Workbox, contest: Contest, screen: Point) {
+pub fn Scene.draw(self, pen: Pen, workbox: Workbox, contest: Contest, screen: Point, pixel_ratio: F64) {
   // Every picture has the round that's being raced, and so shows its right of way.
   claim race.draw(leg: contest.leg(), round: contest.round()) called
 
@@ -46,6 +46,6 @@ pub fn Scene.draw(self, pen: Pen, workbox: Workbox, contest: Contest, screen: Po
 
   // Careful smoothing is slow, but without it the weave shimmers when it's seen from far off.
   pen.image_smoothing_quality = if scale < workbox.detail / 2.0 { :medium } else { :low }
-  sampler.draw(pen, workbox, contest, @depths, @shot.veil, bottom: corner.y + screen.y / scale)
+  sampler.draw(pen, workbox, contest, @depths, @shot.veil, @shot.view(screen, pixel_ratio))
   @flurry.draw(pen)
 }
