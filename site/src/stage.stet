@@ -47,7 +47,8 @@ fn run(canvas: HTMLCanvasElement) {
     was_wiped = not is_marked(pen)
 
     game.advance(ms)
-    frame = Frame { scene: next_scene(shown, ms), contest: game.contest, size: fit_pixels(canvas) }
+    size = fit_pixels(canvas)
+    frame = Frame { scene: next_scene(shown, ms, size), contest: game.contest, size }
 
     // A paused race or a finished sampler isn't drawn over and over.
     if frame == shown and not was_wiped { continue }
@@ -64,14 +65,14 @@ fn mark(pen: Pen) { pen.line_cap = :round }
 fn is_marked(pen: Pen) -> Bool { pen.line_cap == :round }
 
 // Catches up with all that has happened since a frame was shown, and plays its sounds.
-fn next_scene(shown: Frame, ms: F64) -> Scene {
+fn next_scene(shown: Frame, ms: F64, size: Point) -> Scene {
   happenings = cues.between(shown.contest, game.contest)
   if game.screen != :menu {
     for cue in happenings { sound.play(cue) }
   }
 
   var scene = copy shown.scene
-  scene.advance(game.contest, happenings, ms / 1000.0)
+  scene.advance(game.contest, happenings, ms / 1000.0, scene.view(size, pixel_ratio()))
   scene.move_camera(wanted_shot(), if prefers_stillness() { 1.0 } else { ms / camera.lag_ms })
   scene
 }

@@ -7,12 +7,19 @@ import ../rules/bus { Team }
 import ../rules/contest { Contest }
 import ../rules/cues { Cue }
 import ../rules/ledge { middle }
+import ./camera { View }
+import ./clearing { Area }
 import ./floss { Floss }
 import ./layout { on_road }
 import ./needle { Pen }
+import ./pennants
 import ./point { Point }
 
-type Look = fluff(size: F64, angle: F64) | ripple | words(text: Text, size: Int)
+// Words start upward at this speed, and the air's drag soon stops them.
+const rising_speed = 50.0
+const drag = 3.5
+
+type Look = fluff(size: F64, angle: F64) | ripple | words(text: Text, size: F64)
 
 data Wisp { look: Look, colour: Floss, at: Point, velocity: Point, lifetime: F64, age: F64 = 0.0 }
 
@@ -20,48 +27,82 @@ pub type Flurry { wisps: List<Wisp> }
 
 pub fn Flurry.new() -> Flurry { Flurry { wisps: [] } }
 
-pub fn Flurry.mark(edit self, cue: Cue, contest: Contest) {
-  overhead = on_road(contest.leg(), middle).moved(0.0, -84.0)
+// Words about one bus, and how high above the road they go if there's room.
+data Cry { team: Team, text: Text, height: F64 = -62.0, size: F64 = 28.0, lifetime: F64 = 1.1 }
+
+const below_the_bands = -80.0
+
+fn cry_for(cue: Cue, view: View) -> Cry? {
+  aloft = pennants.headroom(view)
   match cue {
-    :counted => {
-      @say("{contest.count()}", overhead, floss.ink, size: 84, lifetime: 0.7)
-      if contest.count() == 2 { @introduce_drivers(contest) }
+    :ducked_late(team) => Cry { team, text: "Phew!", height: below_the_bands }
+    :tipped(team, fares) => Cry { team, text: "Phew! +{fares}", height: below_the_bands }
+    :boarded(team, fares) => Cry {
+      team,
+      text: "+{fares}",
+      height: aloft,
+      size: 22.0,
+      lifetime: 0.6,
     }
-    :set_off => @say("Go!", overhead, floss.pine, size: 84, lifetime: 0.7)
-    :plunged(team, _) => @ripple(above(contest, team, 10.0))
-    :ducked_late(team) => @say("Phew!", above(contest, team, -62.0), floss.of_team(team))
-    :tipped(team, fares) => @say("Phew! +{fares}", above(contest, team, -62.0), floss.of_team(team))
-    :boarded(team, fares) =>
-      @say("+{fares}", above(contest, team, 112.0), floss.of_team(team), size: 22, lifetime: 0.6)
-    :snagged(team, lost) => {
-      @shower(above(contest, team, 20.0), floss.of_team(team), 16, 240.0)
-      @say(loss("Snagged!", lost), above(contest, team, -62.0), floss.of_team(team))
+    :snagged(team, lost) => Cry { team, text: loss("Snagged!", lost) }
+    :squeezed(team) => Cry { team, text: "Squeezed by!", height: aloft + 38.0 }
+    :unpicked(team, lost) => Cry {
+      team,
+      text: loss("Unpicked!", lost),
+      height: -92.0,
+      size: 46.0,
+      lifetime: 2.0,
     }
-    :squeezed(team) =>
-      @say("Squeezed by!", above(contest, team, squeeze_height(team)), floss.of_team(team))
-    :unpicked(team, lost) => @unravel(above(contest, team, 24.0), floss.of_team(team), lost)
-    :rethreaded(team) => @say("Rethreaded!", above(contest, team, 68.0), floss.of_team(team))
-    :arrived(team) => @shower(above(contest, team, 40.0), floss.gold, 18, 260.0)
-    :hooted(_) | :finished => return
+    :rethreaded(team) => Cry { team, text: "Rethreaded!", height: 68.0 }
+    :counted | :set_off | :plunged(_, _) | :hooted(_) | :arrived(_) | :finished => none
   }
 }
 
-// Both buses may squeeze by at once, with a "Phew!" or an "Unpicked!" below the road. So each has a
-// line of its own, above the pennants.
-table squeeze_height(team: Team) -> F64 {
-  :red  => 140.0
-  :blue => 168.0
+pub fn Flurry.mark(edit self, cue: Cue, contest: Contest, view: View) {
+  if cry_for(cue, view) is some(cry) { @call_out(cry, contest, view) }
+  overhead = on_road(contest.leg(), middle).moved(0.0, -84.0)
+  match cue {
+    :counted => {
+      @say("{contest.count()}", overhead, floss.ink, 84.0, 0.7)
+      if contest.count() == 2 { @introduce_drivers(contest) }
+    }
+    :set_off => @say("Go!", overhead, floss.pine, 84.0, 0.7)
+    :plunged(team, _) => @ripple(above(contest, team, 10.0))
+    :snagged(team, _) => @shower(above(contest, team, 20.0), floss.of_team(team), 16, 240.0)
+    :unpicked(team, lost) => @unravel(above(contest, team, 24.0), floss.of_team(team), lost)
+    :arrived(team) => @shower(above(contest, team, 40.0), floss.gold, 18, 260.0)
+    else => return
+  }
+}
+
+// A cry is large enough to read, and keeps clear of other words by moving aside or away from the
+// road.
+fn Flurry.call_out(edit self, cry: Cry, contest: Contest, view: View) {
+  (at, size) = (above(contest, cry.team, cry.height), view.legible(cry.size, least_pixels: 13.0))
+  taken = @wisps.filter_map(wisp => {
+    :words(text, their_size) = wisp.look else return none
+    room_for(text, their_size, wisp.at, -wisp.velocity.y)
+  })
+
+  wanted = room_for(cry.text, size, at, rising_speed)
+  move = clearing.shortest_move(wanted, if cry.height > 0.0 { :up } else { :down }, taken, view)
+  @say(cry.text, at.moved(move.x, move.y), floss.of_team(cry.team), size, cry.lifetime)
+}
+
+// All that these words will cover until they stop rising, allowing for a wide typeface.
+fn room_for(text: Str, size: F64, at: Point, speed: F64) -> Area {
+  half_width = size * 0.33 * F64(text.char_count() + 1)
+  Area {
+    left: at.x - half_width,
+    top: at.y - 0.8 * size - speed / drag,
+    right: at.x + half_width,
+    bottom: at.y + 0.2 * size,
+  }
 }
 
 fn Flurry.introduce_drivers(edit self, contest: Contest) {
   for team in Team.all {
-    @say(
-      driver_name(contest, team),
-      above(contest, team, -72.0),
-      floss.of_team(team),
-      size: 34,
-      lifetime: 1.8,
-    )
+    @say(driver_name(contest, team), above(contest, team, -72.0), floss.of_team(team), 34.0, 1.8)
   }
 }
 
@@ -79,7 +120,6 @@ fn Flurry.unravel(edit self, at: Point, colour: Floss, fares_lost: Int) {
   @shower(at, colour, 110, 620.0)
   @shower(at, floss.snow, 40, 480.0)
   @shower(at, floss.gold, 4 * fares_lost, 520.0)
-  @say(loss("Unpicked!", fares_lost), at.moved(0.0, 116.0), colour, size: 46, lifetime: 2.0)
 }
 
 fn above(contest: Contest, team: Team, height: F64) -> Point {
@@ -90,8 +130,14 @@ fn loss(cry: Str, fares: Int) -> Text {
   if fares == 0 { cry } else { "{cry} −{fares}" }
 }
 
-fn Flurry.say(edit self, text: Str, at: Point, colour: Floss, size: Int = 28, lifetime: F64 = 1.1) {
-  @wisps.push(Wisp { look: :words(text, size), colour, at, velocity: Point(0.0, -50.0), lifetime })
+fn Flurry.say(edit self, text: Str, at: Point, colour: Floss, size: F64, lifetime: F64) {
+  @wisps.push(Wisp {
+    look: :words(text, size),
+    colour,
+    at,
+    velocity: Point(0.0, -rising_speed),
+    lifetime,
+  })
 }
 
 fn Flurry.shower(edit self, at: Point, colour: Floss, count: Int, speed: F64) {
@@ -108,7 +154,7 @@ fn Flurry.shower(edit self, at: Point, colour: Floss, count: Int, speed: F64) {
 pub fn Flurry.advance(edit self, seconds: F64) {
   for edit wisp in @wisps {
     drift = Point(0.0, if wisp.look is :fluff(_, _) { 55.0 } else { 0.0 })
-    wisp.velocity = wisp.velocity.toward(drift, 1.0 - (-3.5 * seconds).exp())
+    wisp.velocity = wisp.velocity.toward(drift, 1.0 - (-drag * seconds).exp())
     wisp.at = wisp.at.moved(wisp.velocity.x * seconds, wisp.velocity.y * seconds)
     wisp.age += seconds
   }
@@ -120,7 +166,9 @@ pub fn Flurry.draw(self, pen: Pen) {
   pen.save()
   pen.text_align = :center
   pen.line_join = :round
-  for wisp in @wisps {
+
+  // The words go last, so that no fluff hides them.
+  for wisp in @wisps.sorted_by(it => it.look is :words(_, _)) {
     pen.global_alpha = min(2.5 * (1.0 - wisp.age / wisp.lifetime), 1.0)
     match wisp.look {
       :fluff(size, angle) => wisp.draw_fluff(pen, size, angle + 3.0 * wisp.age)
@@ -151,7 +199,7 @@ fn Wisp.draw_ripple(self, pen: Pen) {
   pen.stroke()
 }
 
-fn Wisp.draw_words(self, pen: Pen, text: Str, size: Int) {
+fn Wisp.draw_words(self, pen: Pen, text: Str, size: F64) {
   pen.font = "italic bold {size}px Georgia, serif"
   pen.stroke_style = floss.snow.css()
   pen.line_width = 6

@@ -21,6 +21,9 @@ fn enlargement(view: View) -> F64 { view.legible(letter_size) / letter_size }
 
 fn pole_height(view: View) -> F64 { hem_height + 2.0 + breadth * enlargement(view) }
 
+// Nothing that's drawn this high above the road hides a pennant or the crown.
+pub fn headroom(view: View) -> F64 { pole_height(view) + 26.0 * enlargement(view) }
+
 // The stitch that has right of way is laid on gold, whichever side of the cloth it's on.
 pub fn gild_longer_stitch(pen: Pen, leg: Leg, round: Round) {
   claim if round.may_yet_meet() { needle.stroke called }

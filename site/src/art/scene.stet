@@ -4,7 +4,7 @@ import ../rules/bus { Team }
 import ../rules/contest { Contest }
 import ../rules/course { Leg }
 import ../rules/cues { Cue }
-import ./camera { Shot }
+import ./camera { Shot, View }
 import ./flurry { Flurry }
 import ./needle { Pen }
 import ./point { Point }
@@ -22,8 +22,10 @@ pub fn Scene.move_camera(edit self, wanted: Shot, fraction: F64) {
   @shot = @shot.toward(wanted, fraction)
 }
 
-pub fn Scene.advance(edit self, contest: Contest, cues: [Cue], seconds: F64) {
-  for cue in cues { @flurry.mark(cue, contest) }
+pub fn Scene.view(self, screen: Point, pixel_ratio: F64) -> View { @shot.view(screen, pixel_ratio) }
+
+pub fn Scene.advance(edit self, contest: Contest, cues: [Cue], seconds: F64, view: View) {
+  for cue in cues { @flurry.mark(cue, contest, view) }
   @flurry.advance(seconds)
   for team in Team.all {
     bus = contest.round().bus(team)
@@ -46,6 +48,6 @@ pub fn Scene.draw(self, pen: Pen, workbox: Workbox, contest: Contest, screen: Po
 
   // Careful smoothing is slow, but without it the weave shimmers when it's seen from far off.
   pen.image_smoothing_quality = if scale < workbox.detail / 2.0 { :medium } else { :low }
-  sampler.draw(pen, workbox, contest, @depths, @shot.veil, @shot.view(screen, pixel_ratio))
+  sampler.draw(pen, workbox, contest, @depths, @shot.veil, @view(screen, pixel_ratio))
   @flurry.draw(pen)
 }
