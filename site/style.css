@@ -68,6 +68,12 @@ canvas {
 .corner { position: fixed; top: 0.6rem; right: 0.6rem; z-index: 1; display: flex; gap: 0.4rem }
 .corner .patch { align-content: center; padding: 0.4rem 0.55rem }
 
+/* An upright phone shows the title even during a race, so the buttons get a row above the cloth. */
+@media (max-width: 46rem) and (orientation: portrait) {
+  main { grid-template-rows: auto minmax(0, 1fr) auto }
+  .corner { position: static; order: -1; justify-content: end; padding: 0.15rem 0.6rem }
+}
+
 dialog.pause { width: 18rem; background: var(--felt); color: var(--gold); text-align: center }
 .pause h2 { margin: 0; font: italic 1.6rem var(--font-heading) }
 .pause .patch { width: 100%; margin: 0.9rem 0 0 }

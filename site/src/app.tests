@@ -1,5 +1,5 @@
 import test_tabs { BrowserTab, css, wait }
-import ./playing { Shade, open_menu, seen_at }
+import ./playing { Shade, open_menu, open_on_phone, seen_at }
 
 with test_tabs
 
@@ -8,6 +8,19 @@ test "the menu and its rules fit a phone" {
   tab.resize(360, 700)
   expect tab.texts(css("dt")) == ["One button", "Most fares wins", "Hold your line"]
   expect not tab.overflows_horizontally(css("html, .menu"))
+}
+
+test "on an upright phone, Mute and Pause keep off the cloth, and so off its title" {
+  tab = open_on_phone()
+  expect not tab.bounding_box("Mute").overlaps(tab.bounding_box(css("canvas")))
+  tab.tap("Race Mr Tack")
+  for button in ["Mute", "Pause"] {
+    box = tab.bounding_box(button)
+    expect box.y >= 0.0 and not box.overlaps(tab.bounding_box(css("canvas")))
+  }
+
+  tab.tap("Pause")
+  expect tab.is_visible("Carry on")
 }
 
 test "the sound stays off after a reload" {

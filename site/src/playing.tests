@@ -20,6 +20,14 @@ pub fn open_menu() -> BrowserTab {
   tab
 }
 
+pub fn open_on_phone() -> BrowserTab {
+  tab = open_blank_tab()
+  tab.add_touch_screen()
+  tab.resize(390, 800)
+  tab.visit("/?pattern=12")
+  tab
+}
+
 pub fn open_game(rival: Str = "a friend") -> BrowserTab {
   tab = open_menu()
   tab.click("Race {rival}")
