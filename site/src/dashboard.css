@@ -39,7 +39,7 @@ dd { margin: 0; font-size: 1.6rem; font-variant-numeric: lining-nums tabular-num
 dd :global(svg) { width: 0.7em; height: 0.7em; margin-right: 0.15em; vertical-align: baseline }
 .gilded { background: var(--gold); color: var(--ink) }
 
-@media (hover: none) {
+@media (hover: none), (any-pointer: coarse) {
   kbd { display: none }
 }
 

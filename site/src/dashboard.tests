@@ -1,5 +1,5 @@
 import test_tabs { BrowserTab, css, role, wait }
-import ./playing { buttons, figures, open_game }
+import ./playing { buttons, figures, open_game, open_on_phone }
 
 with test_tabs
 
@@ -48,6 +48,14 @@ test "alone, every control drives red, and Space counts once on a focused button
   expect buttons(tab) == ["You Pop up Space", "Mr Tack computer"]
   tab.press_in(css(".red button"), "space")
   expect buttons(tab)[0] == "You Dive Space"
+}
+
+test "on a touch screen, the buttons name no keys" {
+  (rival, red, blue) =
+    each(("Mr Tack", "You Dive", "Mr Tack computer"), ("a friend", "Red Dive", "Blue Dive"))
+  tab = open_on_phone()
+  tab.tap("Race {rival}")
+  expect buttons(tab) == [red, blue]
 }
 
 test "the words and the gilded figure follow the right of way" {

@@ -65,7 +65,7 @@ class Tab:
 
 
 @contextlib.contextmanager
-def open_menu(*helpers):
+def open_menu(*helpers, flags=()):
     """Opens pattern 12. The helpers are files in this folder, which run before the page does."""
     files = functools.partial(QuietHandler, directory=os.environ["SITE"])
     server = http.server.ThreadingHTTPServer(("127.0.0.1", 0), files)
@@ -77,6 +77,7 @@ def open_menu(*helpers):
         command = ["sh", "-c", 'exec timeout 300 "$@" 3<&0 4>&1 >/dev/null 2>&1', "sh", chromium]
         command += ["--headless", "--no-sandbox", "--disable-gpu", "--disable-background-networking"]
         command += ["--remote-debugging-pipe", "--window-size=500,500", f"--user-data-dir={profile}"]
+        command += flags
         with subprocess.Popen(command, stdin=subprocess.PIPE, stdout=subprocess.PIPE) as browser:
             tab = Tab(browser)
             tab.call("Page.enable")
