@@ -6,7 +6,9 @@ with test_tabs
 test "the menu and its rules fit a phone" {
   tab = open_menu()
   tab.resize(360, 700)
-  expect tab.texts(css("dt")) == ["One button", "Most fares wins", "Hold your line"]
+  expect tab.texts(css("dt"))
+    == ["One button", "Most fares wins", "Hold your line", "Tips for nerve"]
+  expect tab.has_text(css(".rules"), "is soon rethreaded")
   expect not tab.overflows_horizontally(css("html, .menu"))
 }
 

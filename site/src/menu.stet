@@ -41,7 +41,13 @@ view Rules() {
     <div>
       <dt>"Hold your line"</dt>
       <dd>
-        "Meet on the same side, and the longer stitch has right of way. The other bus is unpicked and loses its fares."
+        "Meet on the same side, and the longer stitch has right of way. The other bus is unpicked and loses its fares, but is soon rethreaded, and races on."
+      </dd>
+    </div>
+    <div>
+      <dt>"Tips for nerve"</dt>
+      <dd>
+        "Told to give way? Press once, with your nose in the band marked 2, 4 or 6, to earn that many fares. One tip a round."
       </dd>
     </div>
   </dl>
