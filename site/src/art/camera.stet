@@ -67,7 +67,8 @@ pub fn Shot.corner(self, screen: Point) -> Point {
   )
 }
 
-// The part of the cloth that a screen shows, and the width on the cloth of one of the page's pixels.
+// The part of the cloth that a screen shows, and the width on the cloth of one of the page's
+// pixels.
 pub data View { corner: Point, far_corner: Point, pixel: F64 }
 
 // `screen` is in the canvas's own pixels, of which there are `pixel_ratio` to one of the page's.

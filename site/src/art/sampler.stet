@@ -18,14 +18,7 @@ import ./veil
 import ./workbox { Workbox }
 
 // `depths` are those of the buses in the latest round, around which a veil may hide the rest.
-pub fn draw(
-  pen: Pen,
-  workbox: Workbox,
-  contest: Contest,
-  depths: [F64],
-  veiled: F64,
-  view: View,
-) {
+pub fn draw(pen: Pen, workbox: Workbox, contest: Contest, depths: [F64], veiled: F64, view: View) {
   workbox.cloth.draw(pen)
   for index, round in contest.rounds[..contest.index] {
     is_in_view = hairpin(Leg.all[index]).any(point => point.y < view.far_corner.y)

@@ -36,7 +36,14 @@ pub fn Scene.advance(edit self, contest: Contest, cues: [Cue], seconds: F64, vie
   }
 }
 
-pub fn Scene.draw(self, pen: Pen, workbox: Workbox, contest: Contest, screen: Point, pixel_ratio: F64) {
+pub fn Scene.draw(
+  self,
+  pen: Pen,
+  workbox: Workbox,
+  contest: Contest,
+  screen: Point,
+  pixel_ratio: F64,
+) {
   // Every picture has the round that's being raced, and so shows its right of way.
   claim race.draw(leg: contest.leg(), round: contest.round()) called
 
