@@ -158,7 +158,7 @@ pub fn Bus.take_tip(edit self, fares: Size) {
 }
 
 pub fn Bus.unpick(edit self) {
-  require @is_racing()
+  proved require @is_racing() and @unpicked_at is none
 
   @is_unpicked = true
   @unpicked_at = @travelled
@@ -166,7 +166,7 @@ pub fn Bus.unpick(edit self) {
 }
 
 pub fn Bus.rethread(edit self) {
-  require @is_unpicked
+  proved require @is_unpicked
 
   if @side == :back { @holes.push(@travelled) }
   @is_unpicked = false

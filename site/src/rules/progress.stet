@@ -1,12 +1,12 @@
-// Why a race always ends, whatever is pressed. This is proved, and never run.
+// Why a race always ends with both buses home, whatever is pressed. This is proved, and never run.
 import ./bus { Bus, Team, stall_ticks }
 import ./ledge { Ledge, Obstacle, ledge_length }
 import ./promises { after_a_press, after_a_tick }
-import ./round { Round, notice_ticks }
+import ./round { Round, notice_ticks, rethreading_ticks }
 
 // There's only so much racing left. Every tick uses some up, and no press adds any.
 pub proof fn a_race_ends(round: Round, team: Team) {
-  require not round.is_over()
+  require round.red.travelled < ledge_length or round.blue.travelled < ledge_length
   claim 0 <= racing_left(after_a_tick(round)) < racing_left(round)
   claim racing_left(after_a_press(round, team)) == racing_left(round)
 
@@ -14,17 +14,25 @@ pub proof fn a_race_ends(round: Round, team: Team) {
   driving_runs_down(round.blue, round.ledge)
 }
 
-// At worst, there's a whole wait nose to nose before each tick of driving.
+// At worst, there's a whole wait nose to nose before each tick of driving or rethreading.
 spec fn racing_left(round: Round) -> Int {
   driving = driving_left(round.red, round.ledge) + driving_left(round.blue, round.ledge)
-  driving * (notice_ticks + 1) + if round.is_nose_to_nose { round.notice } else { notice_ticks }
+  (driving + rethreading_left(round)) * (notice_ticks + 1)
+    + if round.is_nose_to_nose { round.notice } else { notice_ticks }
+}
+
+// A round has one unpicking at most, and then a countdown and the rethreading itself.
+spec fn rethreading_left(round: Round) -> Int {
+  if round.red.is_unpicked or round.blue.is_unpicked { return round.rethreading + 1 }
+  is_done = round.red.unpicked_at is not none or round.blue.unpicked_at is not none
+  if is_done { 0 } else { rethreading_ticks + 1 }
 }
 
 // A bus moves in every tick for which it isn't snagged, and each obstacle can snag it only once.
 spec fn driving_left(bus: Bus, ledge: Ledge) -> Int {
   claim result >= 0
 
-  if not bus.is_racing() { return 0 }
+  if bus.has_arrived() { return 0 }
   ledge_length - bus.travelled + bus.stall + unhit(ledge.obstacles, bus.snags) * (stall_ticks + 1)
 }
 

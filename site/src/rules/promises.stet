@@ -73,7 +73,7 @@ pub proof fn buses_touch_before_they_cross(round: Round) {
 pub proof fn right_of_way_never_slips_away(round: Round, holder: Team) {
   require holder == round.right_of_way() and round.bus(holder).stall == 0
   require after_a_tick(round).bus(holder).stall == 0
-  require after_a_tick(round).bus(holder).is_racing()
+  require round.bus(holder).is_racing() and after_a_tick(round).bus(holder).is_racing()
   claim after_a_tick(round).right_of_way() == holder
 }
 

@@ -1,6 +1,6 @@
 // One round: two buses on one ledge, and what happens when they meet.
 import ./bus { Bus, Team, bus_length, ticks_a_second }
-import ./ledge { Ledge, Side }
+import ./ledge { Ledge, Side, ledge_length }
 import ./passenger { Passenger }
 import ./tip { Band }
 
@@ -34,6 +34,16 @@ pub type Round {
   claim @red.team == :red and @blue.team == :blue
   claim not (@red.is_unpicked and @blue.is_unpicked)
   claim @notice <= notice_ticks
+  claim @aftermath <= @rethreading <= rethreading_ticks
+  claim @rethreading == 0 or @red.is_unpicked or @blue.is_unpicked
+  claim is_clear_if_rethreaded(@red, @blue) and is_clear_if_rethreaded(@blue, @red)
+
+spec fn is_clear_if_rethreaded(bus: Bus, rival: Bus) -> Bool {
+  bus.unpicked_at is none
+    or bus.is_unpicked
+    or rival.has_arrived()
+    or bus.travelled + rival.travelled >= ledge_length + bus_length
+}
 
 pub fn Round.new(ledge: Ledge, uphill: Team, waiting: List<Passenger>) -> Round {
   Round { ledge, uphill, waiting, red: Bus(:red), blue: Bus(:blue) }

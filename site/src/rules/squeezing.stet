@@ -9,6 +9,7 @@ import ./warnings { Move, Play }
 // These are the README's figures. They aren't taken from round.stet, which they're here to check.
 const promised_gap = one_stitch * 72 / 10
 const promised_ticks = ticks_a_second / 4
+const promised_grace = ticks_a_second * 6 / 10
 
 // Near its rival, a bus that keeps to the other side of the cloth comes to no harm, whatever's
 // there.
@@ -17,9 +18,9 @@ pub proof fn keeping_out_of_the_way_is_safe(round: Round, team: Team) {
   claim is_unharmed(round.bus(team), after_a_tick(round).bus(team))
 }
 
-// Rockfalls snag a bus on the front, and knots one on the back, unless it's close to its rival or
-// has run into that one before. Nothing else in a tick holds it up or costs it anything, apart from
-// a stall that has begun, a wait nose to nose, and being unpicked.
+// Rockfalls snag a bus on the front, and knots one on the back, unless it's close to its rival, has
+// just been rethreaded, or has run into that one before. Nothing else in a tick holds it up or
+// costs it anything, apart from a stall that has begun, a wait nose to nose, and being unpicked.
 pub proof fn a_bus_snags_just_when_it_had_room_to_dodge(play: Play, team: Team) {
   spec onlooker = watch(play, team)
   spec next = after_a_tick(onlooker.round)
@@ -29,7 +30,7 @@ pub proof fn a_bus_snags_just_when_it_had_room_to_dodge(play: Play, team: Team) 
 
   claim if next.is_nose_to_nose {
     now == was
-  } else if onlooker.next_met() is not none and not onlooker.is_close() {
+  } else if onlooker.next_met() is not none and not onlooker.is_excused() {
     now.stall > 0 and now.stitch == 0 and now.travelled == was.travelled
   } else {
     step = if was.stall > 0 { 0 } else { min(was.speed(), ledge_length - was.travelled) }
@@ -37,7 +38,7 @@ pub proof fn a_bus_snags_just_when_it_had_room_to_dodge(play: Play, team: Team) 
   }
 
   // The page marks a squeeze whenever this count goes up.
-  spec is_squeeze = onlooker.next_met() is not none and onlooker.is_close()
+  spec is_squeeze = onlooker.next_met() is not none and onlooker.is_excused()
   claim now.squeezes.size == was.squeezes.size + if is_squeeze { 1 } else { 0 }
 }
 
@@ -63,6 +64,12 @@ data Onlooker {
   met: List<Obstacle> = [],
   // The ticks since the one in which the rival was unpicked.
   alone_for: Size = 0,
+  // The ticks since the one in which the bus was rethreaded, if it has been.
+  back_for: Size? = none,
+}
+
+fn Onlooker.is_excused(self) -> Bool {
+  @is_close() or (@back_for is some(ticks) and ticks < promised_grace)
 }
 
 fn Onlooker.is_close(self) -> Bool {
@@ -87,17 +94,21 @@ fn Onlooker.see(edit self, move: Move) {
     :tick => {
       if @next_met() is some(obstacle) { @met.push(obstacle) }
       if @round.bus(@team.rival()).is_unpicked { @alone_for += 1 }
+      if @back_for is some(ticks) { @back_for = ticks + 1 }
+      was_unpicked = @round.bus(@team).is_unpicked
       @round.tick()
+      if was_unpicked and not @round.bus(@team).is_unpicked { @back_for = 0 }
     }
   }
 }
 
 fn watch(play: Play, team: Team) -> Onlooker {
-  claim result.team == team and agrees_with_round(result)
+  claim result.team == team and agrees_with_round(result) and agrees_on_grace(result)
 
   var onlooker = Onlooker { round: Round(play.ledge, play.uphill, play.waiting), team }
   for move in play.moves {
     invariant onlooker.team == team and agrees_with_round(onlooker)
+    invariant agrees_on_grace(onlooker)
 
     onlooker.see(move)
   }
@@ -108,9 +119,18 @@ fn watch(play: Play, team: Team) -> Onlooker {
 spec fn agrees_with_round(onlooker: Onlooker) -> Bool {
   (bus, rival) = (onlooker.round.bus(onlooker.team), onlooker.round.bus(onlooker.team.rival()))
   owed = if rival.is_unpicked { max(promised_ticks - onlooker.alone_for, 0) } else { 0 }
-  (rival.is_unpicked or onlooker.alone_for == 0)
+  (rival.unpicked_at is not none or onlooker.alone_for == 0)
     and (bus.is_unpicked or onlooker.round.aftermath == owed)
     and every obstacle: Obstacle {
       onlooker.met.has(obstacle) == (bus.snags.has(obstacle) or bus.squeezes.has(obstacle))
     }
+}
+
+spec fn agrees_on_grace(onlooker: Onlooker) -> Bool {
+  bus = onlooker.round.bus(onlooker.team)
+  is_back = bus.unpicked_at is not none and not bus.is_unpicked
+  match onlooker.back_for {
+    some(ticks) => is_back and (bus.has_arrived() or bus.grace == max(promised_grace - ticks, 0))
+    none => not is_back and bus.grace == 0
+  }
 }
