@@ -20,6 +20,12 @@ table ribbon(band: Band) -> Floss {
 }
 
 pub fn draw(pen: Pen, leg: Leg, round: Round, view: View) {
+  spec is_near = 0 <= round.gap() - bus_length <= 10_000
+  claim every team: Team {
+    is_due = is_near and round.must_give_way(team) and round.bus(team).tip is none
+    is_due == (lay_ahead_of(leg: leg, bus: round.bus(team.rival())) called)
+  }
+
   for team in Team.all {
     if round.offers_tip(team) and round.road() <= shown_from {
       lay_ahead_of(pen, leg, round.bus(team.rival()), view.legible(24.0))

@@ -23,6 +23,7 @@ pub const surfaced: List<F64> = [0.0, 0.0]
 pub fn draw(pen: Pen, workbox: Workbox, leg: Leg, round: Round, depths: [F64], view: View) {
   claim pennants.draw(leg: leg, round: round) called
   claim pennants.gild_longer_stitch(leg: leg, round: round) called
+  claim bands.draw(leg: leg, round: round) called
 
   obstacles(pen, workbox.knot, leg, round, :knot)
   for i, team in Team.all { bus_beneath(pen, workbox, leg, round.bus(team), depths[i]) }

@@ -32,7 +32,7 @@ pub type Round {
   pub readonly presses: List<Press> = [],
 }
   claim @red.team == :red and @blue.team == :blue
-  claim not (@red.is_unpicked and @blue.is_unpicked)
+  claim @red.unpicked_at is none or @blue.unpicked_at is none
   claim @notice <= notice_ticks
   claim @aftermath <= @rethreading <= rethreading_ticks
   claim @rethreading == 0 or @red.is_unpicked or @blue.is_unpicked
@@ -55,7 +55,11 @@ pub fn Round.bus(self, team: Team) -> read Bus {
 
 pub fn Round.press_count(self, team: Team) -> Int { @presses.count(press => press.team == team) }
 
-pub fn Round.is_over(self) -> Bool { @red.has_arrived() and @blue.has_arrived() }
+pub fn Round.is_over(self) -> Bool {
+  claim result == (@red.place() == ledge_length and @blue.place() == 0)
+
+  @red.has_arrived() and @blue.has_arrived()
+}
 
 // The distance between the buses' centres, which is negative once they have crossed.
 pub fn Round.gap(self) -> Int { @blue.place() - @red.place() }
