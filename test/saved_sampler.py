@@ -10,7 +10,7 @@ import tempfile
 
 from support.chromium import open_menu
 from support.looking import shade
-from support.racing import DARE, Race
+from support.racing import DARE, Race, keys
 
 # Places are in the cloth's own units, and the picture has this many pixels to each.
 DETAIL = 1.5
@@ -26,11 +26,14 @@ LETTERS = {
     "####. #...# #...# ####. #.#.. #..#. #...#": "R",
     ".#### #.... #.... .###. ....# ....# ####.": "S",
     "##### ..#.. ..#.. ..#.. ..#.. ..#.. ..#..": "T",
+    "..#.. .##.. ..#.. ..#.. ..#.. ..#.. .###.": "1",
     ".###. #...# ....# ...#. ..#.. .#... #####": "2",
     ".###. #...# ....# ..##. ....# #...# .###.": "3",
-    ".###. #.... #.... ####. #...# #...# .###.": "6",
-    "##### ....# ...#. ..#.. .#... .#... .#...": "7",
+    ".###. #...# #...# .#### ....# ....# .###.": "9",
 }
+
+# In this tick from the first "Go!", red is 30 stitches along The Tangle.
+TANGLE_DIVE = 13381
 
 
 def save_sampler(tab):
@@ -97,25 +100,26 @@ def expect(seen, expected, what):
 
 with open_menu() as tab:
     tab.click("Race a friend")
-    Race(tab, DARE).skip_to(2000)
+    Race(tab, DARE + keys(red=[TANGLE_DIVE])).skip_to(TANGLE_DIVE + 1)
     tab.run_until("Save the sampler")
     picture = Picture(tab, save_sampler(tab))
     expect(picture.size, [WIDTH * DETAIL, HEIGHT * DETAIL], "the size")
 
     words = [(5, 405, 132, 10.5, "red"), (2, 688, 140, 8, "gold"), (6, 1003, 132, 10.5, "blue")]
     expect(" ".join(picture.read(*word) for word in words), "RIGHT OF STITCH", "the title")
-    expect(picture.read(2, 610, 1790, 9, "red"), "27", "red's total")
-    expect(picture.read(2, 830, 1790, 9, "blue"), "36", "blue's total")
+    expect(picture.read(2, 610, 1790, 9, "red"), "29", "red's total")
+    expect(picture.read(2, 830, 1790, 9, "blue"), "31", "blue's total")
 
-    # Blue ducked at 25.9 on the first ledge. On each of the others, the bus that's going downhill was
-    # unpicked at 26.2, and its thread goes on from there.
+    # Blue ducked at 25.9 on the first ledge. On each of the others, a bus was unpicked at about 26,
+    # and its thread goes on from there. Red finished The Tangle on the back.
     for ledge in range(6):
         for team in ["red", "blue"]:
             sewn = [picture.has_thread(ledge, team, at) for at in [2.2, 24, 28, 53.8]]
-            has_ducked = (ledge, team) == (0, "blue")
-            expect(sewn, [True, True, not has_ducked, True], f"{team}'s thread on ledge {ledge + 1}")
+            expected = [True, True, (ledge, team) != (0, "blue"), (ledge, team) != (4, "red")]
+            expect(sewn, expected, f"{team}'s thread on ledge {ledge + 1}")
 
-    tufts = [(ledge, "blue" if ledge % 2 else "red", 26, "tuft") for ledge in range(2, 7)]
+    unpicked = {2: "blue", 3: "red", 4: "red", 5: "blue", 6: "red"}
+    tufts = [(ledge, team, 26, "tuft") for ledge, team in unpicked.items()]
     expect([*picture.mementos()], [(1, "blue", 26, "star"), *tufts], "the stars and tufts")
 
     corners = {picture.shade_at(x, y) for x in [1, WIDTH - 1] for y in [1, HEIGHT - 1]}

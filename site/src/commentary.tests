@@ -55,7 +55,7 @@ test "the commentary speaks to a person who plays alone" {
   expect said.has("You have right of way, as you're going uphill. Mr Tack must give way!")
   expect said.has("You have right of way. Mr Tack must give way!")
   expect said.has("Mr Tack has right of way. You're on opposite sides.")
-  expect said.has("You deliver 1 fare, and Mr Tack 19.")
+  expect remarks(:tack, pattern: 2).has("You deliver 1 fare, and Mr Tack 19.")
   expect remarks(:bobbin).has("You are unpicked, and lose your fares.")
   expect remarks(:bobbin).has("You are rethreaded. Now bring the fares home.")
 }

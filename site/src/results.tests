@@ -21,8 +21,8 @@ fn figure_at(tab: BrowserTab, centre: Point, size: F64, thread: Shade) -> Text {
     .join(" ")
 }
 
-const six = ".###. #.... #.... ####. #...# #...# .###."
-const seven = "##### ....# ...#. ..#.. .#... .#... .#..."
+const one = "..#.. .##.. ..#.. ..#.. ..#.. ..#.. .###."
+const three = ".###. #...# ....# ..##. ....# #...# .###."
 const nine = ".###. #...# #...# .#### ....# ....# .###."
 
 // The tenths of a second between presses, with which both dodge the first ledge's rockfalls, and
@@ -32,8 +32,8 @@ const dare = [
   (7, "l"),
 ]
 
-// Nobody presses after that, so every later meeting is a tie, and the bus that's going downhill is
-// unpicked.
+// The only press after that is red's, 30 stitches along The Tangle. A head start wins each bus one
+// meeting, and the other three are ties, which the bus that's going downhill loses.
 test "a whole match ends in a sampler and a scorecard, and then another can begin" {
   set_time_limit(5m)
   tab = open_game()
@@ -43,7 +43,9 @@ test "a whole match ends in a sampler and a scorecard, and then another can begi
     tab.press(key)
   }
 
-  wait(80s)
+  wait(58_400ms)
+  tab.press("a")
+  wait(22s)
   expect becomes_true(10s, () => tab.is_visible("Race again"))
   tab.resize(2200, 2030)
   tab.press("space")
@@ -52,22 +54,22 @@ test "a whole match ends in a sampler and a scorecard, and then another can begi
   expect tab.texts(css("tr")) == [
     "Ledge Red Blue",
     "Goat Meadow 12 16",
-    "Granny Knot Bend 1 (unpicked) 9",
-    "The Pocket 7 3 (unpicked)",
+    "Granny Knot Bend 11 1 (unpicked)",
+    "The Pocket 3 (unpicked) 6",
     "Running Scree 1 (unpicked) 4",
-    "The Tangle 6 0 (unpicked)",
+    "The Tangle 2 0 (unpicked)",
     "Needle's Eye 0 (unpicked) 4",
   ]
-  expect tab.texts(css("h2")) == ["Blue wins, 36 to 27"]
+  expect tab.texts(css("h2")) == ["Blue wins, 31 to 29"]
   bends =
     Leg.all[..5].map(leg => shade(colour_on_cloth(tab, camera.whole_sampler, hairpin(leg)[10])))
-  expect bends == [:blue, :blue, :red, :blue, :red]
-  expect figure_at(tab, on_road(:pocket, 56_000).moved(0.0, -80.0), 5.2, :red) == seven
-  expect figure_at(tab, on_road(:granny, 0).moved(0.0, -80.0), 5.2, :blue) == nine
+  expect bends == [:blue, :red, :blue, :blue, :red]
+  expect figure_at(tab, on_road(:pocket, 56_000).moved(0.0, -80.0), 5.2, :red) == three
+  expect figure_at(tab, on_road(:granny, 0).moved(0.0, -80.0), 5.2, :blue) == one
 
   // These are the last figures of the two totals, and the winner's crown.
-  expect figure_at(tab, Point(637.0, 1790.0), 9.0, :red) == seven
-  expect figure_at(tab, Point(857.0, 1790.0), 9.0, :blue) == six
+  expect figure_at(tab, Point(637.0, 1790.0), 9.0, :red) == nine
+  expect figure_at(tab, Point(857.0, 1790.0), 9.0, :blue) == one
   expect shade(colour_on_cloth(tab, camera.whole_sampler, Point(830.0, 1744.0))) == :gold
 
   // The browser encodes the picture in real time, so only the test's own limit can bound this wait.

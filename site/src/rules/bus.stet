@@ -31,10 +31,12 @@ pub fn Team.place_after(self, travelled: Int) -> Int {
 
 pub type Bus {
   pub readonly team: Team,
+  // How far along the ledge it set off. That counts as travelled, but isn't sewn.
+  pub readonly head_start: Int = 0,
   pub readonly travelled: Int = 0,
   pub readonly side: Side = :front,
-  // The length of the unbroken stitch, which is how far it has come since it last dived, snagged
-  // or was rethreaded.
+  // The length of the unbroken stitch, which is how far it has come since it set off, or last
+  // dived, snagged or was rethreaded.
   pub readonly stitch: Int = 0,
   pub readonly fares: Int = 0,
   // The ticks for which a snag will still hold it.
@@ -55,19 +57,24 @@ pub type Bus {
   pub readonly tip: Tip? = none,
 }
   claim 0 <= @stitch <= @travelled <= ledge_length
+  claim 0 <= @head_start <= @travelled - @stitch
   claim @fares >= 0 and 0 <= @stall <= stall_ticks
   claim if @is_unpicked {
     @fares == 0 and @unpicked_at == @travelled and @travelled < ledge_length
   }
-  // The thread is drawn from the holes, the breaks and the tuft, and a driver judges the rival by
-  // it.
+  // The thread is drawn from the head start, the holes, the breaks and the tuft, and a driver
+  // judges the rival by it.
   claim @travelled - @stitch == max(
     max(@holes.last() else 0, @breaks.last() else 0),
-    if @is_unpicked { 0 } else { @unpicked_at else 0 },
+    max(@head_start, if @is_unpicked { 0 } else { @unpicked_at else 0 }),
   )
   claim (@side == :front) == (@holes.size % 2 == 0)
 
-pub fn Bus.new(team: Team) -> Bus { Bus { team } }
+pub fn Bus.new(team: Team, head_start: Int = 0) -> Bus {
+  proved require 0 <= head_start <= ledge_length
+
+  Bus { team, head_start, travelled: head_start }
+}
 
 pub fn Bus.place(self) -> Int { @team.place_after(@travelled) }
 

@@ -109,7 +109,10 @@ fn Contest.race(edit self) {
 
 fn Contest.climb(edit self) {
   if @index + 1 < @rounds.size {
+    red_lead = @score(:red) - @score(:blue)
     @index += 1
+    next = @round()
+    @rounds[@index] = Round(next.ledge, next.uphill, next.waiting, red_lead: red_lead)
     @phase = :countdown(countdown_ticks)
   } else {
     @phase = :over

@@ -25,9 +25,9 @@ const close_shave = bus_length + 2 * one_stitch
 pub fn between(before: Contest, after: Contest) -> List<Cue> {
   match (before.phase, after.phase) {
     (_, :countdown(_)) if not is_same_beat(before, after) => [:counted]
-    (:countdown(_), :racing) => [:set_off]
-    (:racing, :racing | :resting(_)) =>
-      Team.all.flat_map(team => of_bus(before.round(), after.round(), team))
+    // A head start can put a bus beside a passenger, who boards in the race's first tick.
+    (:countdown(_), :racing) => [Cue.set_off] + of_buses(before.round(), after.round())
+    (:racing, :racing | :resting(_)) => of_buses(before.round(), after.round())
     (:resting(_), :over) => [:finished]
     else => []
   }
@@ -39,6 +39,10 @@ fn is_same_beat(before: Contest, after: Contest) -> Bool {
   is_same_countdown =
     after.seats == before.seats and after.index == before.index and left <= was_left
   is_same_countdown and after.count() == before.count()
+}
+
+fn of_buses(before: Round, after: Round) -> List<Cue> {
+  Team.all.flat_map(team => of_bus(before, after, team))
 }
 
 fn of_bus(before: Round, after: Round, team: Team) -> List<Cue> {

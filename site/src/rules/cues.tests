@@ -50,6 +50,15 @@ test "a passenger who boards in the instant of a snag is told too" {
   expect between(before, after) == [:boarded(:red, 1), :snagged(:red, 3)]
 }
 
+// Red starts The Tangle 4 stitches along, and a passenger waits for it at 3,400.
+test "a passenger who boards at the very start is told, after the start itself" {
+  var before = Contest(12, Seats { blue: :tack })
+  while before.leg() != :tangle or before.phase != :countdown(1) { before.tick() }
+  var after = copy before
+  for _ in 0..2 { after.tick() }
+  expect between(before, after) == [:set_off, :boarded(:red, 1)]
+}
+
 fn fares_told(cue: Cue, team: Team) -> Int {
   match cue {
     :boarded(whose, fares) | :tipped(whose, fares) if whose == team => fares

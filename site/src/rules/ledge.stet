@@ -59,6 +59,12 @@ pub fn Ledge.is_clear(self, place: Int, side: Side) -> Bool {
   not @obstacles.any(obstacle => obstacle.is_in_the_way(place, side))
 }
 
+// Whether a bus that sets off on the front, this far from either end, has a whole run-up before
+// everything that it has to dive for.
+pub fn Ledge.leaves_run_up(self, start: Int) -> Bool {
+  @obstacles.all(obstacle => obstacle.hazard.blocks != :front or start <= obstacle.at - end_margin)
+}
+
 // From the left or from the right, there's a whole run-up in which to press the button, and the
 // other side of the cloth is then clear until a whole run-up beyond the obstacle.
 pub proof fn every_obstacle_can_be_dodged(ledge: Ledge, obstacle: Obstacle, place: Int) {

@@ -34,6 +34,13 @@ pub fn Race.moments(self) -> List<Contest> {
   moments
 }
 
+// The match as the next countdown begins, or as it ends.
+pub fn Race.next_countdown(self) -> Contest {
+  var contest = @moments().pop() else panic("a race takes time")
+  while contest.phase is :resting(_) { contest.tick() }
+  contest
+}
+
 pub fn Race.end(self) -> Round {
   last = @moments().last() else panic("a race takes time")
   last.round()

@@ -58,10 +58,10 @@ test "a bus waits to be rethreaded until a snagged rival is wholly past" {
   expect rounds[wait].gap() <= -3600 < rounds[wait - 1].gap()
 }
 
-test "one good dare wins a match in which nobody presses again" {
+test "head starts make up for one good dare, if nobody presses again" {
   var contest = meadow(blue: [25_900, 31_000]).moments().pop() else panic("a race takes time")
   while contest.phase != :over { contest.tick() }
-  expect contest.rounds.map(round => delivered(round, :red)) == [12, 1, 7, 1, 6, 0]
-  expect contest.rounds.map(round => delivered(round, :blue)) == [16, 9, 3, 4, 0, 4]
-  expect (contest.score(:red), contest.score(:blue)) == (27, 36)
+  expect contest.rounds.map(round => delivered(round, :red)) == [12, 11, 3, 1, 6, 0]
+  expect contest.rounds.map(round => delivered(round, :blue)) == [16, 1, 6, 4, 0, 4]
+  expect (contest.score(:red), contest.score(:blue)) == (33, 31)
 }

@@ -1,5 +1,6 @@
 // One round: two buses on one ledge, and what happens when they meet.
 import ./bus { Bus, Team, bus_length, ticks_a_second }
+import ./head_start
 import ./ledge { Ledge, Side, ledge_length }
 import ./passenger { Passenger }
 import ./tip { Band }
@@ -45,8 +46,11 @@ spec fn is_clear_if_rethreaded(bus: Bus, rival: Bus) -> Bool {
     or bus.travelled + rival.travelled >= ledge_length + bus_length
 }
 
-pub fn Round.new(ledge: Ledge, uphill: Team, waiting: List<Passenger>) -> Round {
-  Round { ledge, uphill, waiting, red: Bus(:red), blue: Bus(:blue) }
+// `red_lead` is red's score so far, less blue's.
+pub fn Round.new(ledge: Ledge, uphill: Team, waiting: List<Passenger>, red_lead: Int = 0) -> Round {
+  red = Bus(:red, head_start: head_start.distance(ledge, -red_lead))
+  blue = Bus(:blue, head_start: head_start.distance(ledge, red_lead))
+  Round { ledge, uphill, waiting, red, blue }
 }
 
 pub fn Round.bus(self, team: Team) -> read Bus {
