@@ -118,6 +118,13 @@ with open_menu() as tab:
             expected = [True, True, (ledge, team) != (0, "blue"), (ledge, team) != (4, "red")]
             expect(sewn, expected, f"{team}'s thread on ledge {ledge + 1}")
 
+    # Two threads begin 1 stitch along. The parked bus's wheel hides red's lane from 0.7 to 1.4.
+    lanes = itertools.product(range(6), ["red", "blue"])
+    late = [lane for lane in lanes if not any(picture.has_thread(*lane, at) for at in [0.4, 0.6])]
+    expect(late, [(1, "red"), (2, "blue")], "the threads that begin late")
+    begun = [picture.has_thread(1, "red", 1.5), picture.has_thread(2, "blue", 1.1)]
+    expect(begun, [True, True], "their first stitches")
+
     unpicked = {2: "blue", 3: "red", 4: "red", 5: "blue", 6: "red"}
     tufts = [(ledge, team, 26, "tuft") for ledge, team in unpicked.items()]
     expect([*picture.mementos()], [(1, "blue", 26, "star"), *tufts], "the stars and tufts")

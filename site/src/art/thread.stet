@@ -20,7 +20,9 @@ pub fn point_after(leg: Leg, team: Team, travelled: Int) -> Point {
 // A bus starts on the front, so every second stitch is on the back, and barely shows through.
 pub fn draw(pen: Pen, leg: Leg, bus: Bus) {
   colour = floss.of_team(bus.team)
-  ends = ([0] + bus.holes + [bus.travelled]).map(distance => point_after(leg, bus.team, distance))
+  ends = ([bus.head_start] + bus.holes + [bus.travelled]).map(
+    distance => point_after(leg, bus.team, distance)
+  )
   for i in 1..ends.size {
     needle.dot(pen, ends[i - 1], 3.6, floss.ink.css(0.6))
     if i % 2 == 1 {

@@ -28,3 +28,14 @@ test "a tip leaves a star, and an unpicking a tuft from which the thread goes on
   )
   expect [1500, 2000, 2500].all(beyond => seen_after(game, unpicked_at + beyond) == :blue)
 }
+
+// Blue dives early on the first ledge and delivers nothing, so it starts the next 2 stitches along.
+test "a head start isn't sewn, and the thread begins where the bus set off" {
+  set_time_limit(5m)
+  var game = Follower(device: :phone)
+  game.run_until(contest => contest.round().blue.travelled >= 4000)
+  game.press(:blue)
+  game.run_until(contest => contest.leg() == :granny and contest.round().blue.travelled > 7500)
+  expect [500, 1000, 1500, 2500, 3000].map(travelled => seen_after(game, travelled))
+    == [:pale, :pale, :pale, :blue, :blue]
+}
