@@ -50,10 +50,19 @@ pub fn stitch_length(bus: Bus) -> Text { (F64(bus.stitch) / F64(one_stitch)).to_
 
 pub fn remark(contest: Contest) -> Text {
   match contest.phase {
-    :countdown(_) => advice(contest.leg())
+    :countdown(_) => briefing(contest)
     :racing => state_of_race(contest)
     :resting(_) | :over => deliveries(contest)
   }
+}
+
+fn briefing(contest: Contest) -> Text {
+  round = contest.round()
+  team = Team.all.first_where(it => round.bus(it).head_start > 0) else return advice(contest.leg())
+  trailer = Subject(contest, team)
+  stitches = (round.bus(team).head_start / one_stitch).with_noun("stitch", "stitches")
+  news = "{trailer.name} {trailer.verb("get", "gets")} a head start of {stitches}."
+  "{news} {advice(contest.leg())}"
 }
 
 table advice(leg: Leg) -> Str {

@@ -1,6 +1,6 @@
 import ./rules/contest { Seats }
 import ./rules/driver
-import ./rules/racing { meadow }
+import ./rules/racing { Race, meadow }
 
 fn played_out(seats: Seats) -> Contest {
   var contest = Contest(12, seats)
@@ -66,4 +66,28 @@ test "a computer driver is he or she, and is unpicked and rethreaded like anyone
   expect said.has("Aunt Mabel has right of way, as she's going uphill. You must give way!")
   expect said.has("Aunt Mabel is unpicked, and loses her fares.")
   expect said.has("Aunt Mabel is rethreaded. Now bring the fares home.")
+}
+
+test "a countdown tells of a head start, if there is one, before the ledge's advice" {
+  var contest = Contest(12, Seats {})
+  var said: List<Text> = [remark(contest)]
+  for _ in 0..3 {
+    contest = Race { red: [], blue: [], start: contest }.next_countdown()
+    said.push(remark(contest))
+  }
+
+  expect said == [
+    "Dive under the rockfall, then pop up for the passengers.",
+    "Blue gets a head start of 1 stitch. Purple knots block the back. Cross them on the front.",
+    "Red gets a head start of 1 stitch. The first to pop up takes the front. Don't come up under them!",
+    "A long stitch gathers speed. A snag breaks it, and spills fares.",
+  ]
+}
+
+// Red is over 16 behind on each of the last three ledges.
+test "the commentary gives a head start that's been cut short as it really is" {
+  said = remarks(:tack)
+  expect said.has("You get a head start of 2 stitches. {advice(:scree)}")
+  expect said.has("You get a head start of 4 stitches. {advice(:tangle)}")
+  expect said.has(advice(:summit))
 }

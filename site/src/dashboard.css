@@ -8,7 +8,8 @@
 }
 
 .commentary { grid-area: commentary; align-self: center; text-align: center }
-.commentary p { height: 2.6em; margin: 0; line-height: 1.3 }
+/* A head start and a ledge's advice can take three lines between them. */
+.commentary p { height: 3.9em; margin: 0; line-height: 1.3 }
 h2 { margin: 0 0 0.2rem; color: var(--gold); font: italic 1.4rem/1.2 var(--font-heading) }
 h2 small { color: var(--linen); font-size: 0.9rem; white-space: nowrap }
 
@@ -59,7 +60,7 @@ dd :global(svg) { width: 0.7em; height: 0.7em; margin-right: 0.15em; vertical-al
 }
 
 @media (max-width: 46rem) and (orientation: portrait) {
-  .dashboard { grid-template: "commentary commentary" 4.2rem "red blue" 9rem / 1fr 1fr; font-size: 0.95rem }
+  .dashboard { grid-template: "commentary commentary" 5.4rem "red blue" 9rem / 1fr 1fr; font-size: 0.95rem }
   .cab { flex-direction: column-reverse }
   .cab .patch { flex-basis: 5rem; font-size: 1.2rem }
   .patch small { font-size: 0.95rem }

@@ -1,5 +1,5 @@
 import test_tabs { BrowserTab, css, role, wait }
-import ./playing { buttons, figures, open_game, open_on_phone }
+import ./playing { buttons, figures, open_game, open_menu, open_on_phone, seen_at }
 
 with test_tabs
 
@@ -107,7 +107,9 @@ test "when blue ducks in time, both buses score" {
   expect tab.texts(role(:status)) == ["Red delivers 10 fares, and Blue 4."]
 }
 
-const small_screens = [(320, 568), (568, 320), (640, 360), (744, 1133), (812, 375), (1100, 600)]
+const small_screens = [
+  (320, 568), (390, 800), (568, 320), (640, 360), (744, 1133), (812, 375), (1100, 600),
+]
 
 fn expect_fit(tab: BrowserTab, height: Int) {
   expect not tab.overflows_horizontally(css("html, .tray, .tray div"))
@@ -135,5 +137,47 @@ test "all that a match says fits a small screen, upright or on its side" {
 
     // A small picture is quicker to draw.
     tab.resize(480, 320)
+  }
+}
+
+fn wait_for_ledge(tab: BrowserTab, title: Str) {
+  while not tab.has_text(css("h2"), title) { wait(500ms) }
+}
+
+test "on an upright phone, a head start is told in full and the bus stands that far along" {
+  set_time_limit(5m)
+  tab = open_game(rival: "Mme Bobbin")
+  tab.resize(390, 800, pixel_ratio: 2.0)
+  wait_for_ledge(tab, "Granny Knot Bend")
+  expect figures(tab, "red") == ["0.0", "0", "6"] and figures(tab, "blue") == ["0.0", "0", "18"]
+  expect tab.texts(role(:status))
+    == ["You get a head start of 3 stitches. Purple knots block the back. Cross them on the front."]
+  expect_fit(tab, 800)
+
+  // A bus reaches 1.8 stitches each way, and red's thread would lie 4 above the middle of the road.
+  expect [700, 1800, 4200, 5300].map(place => seen_at(tab, place, 15.0, leg: :granny) == :red)
+    == [false, true, true, false]
+  expect [200, 500, 800].all(place => seen_at(tab, place, 4.0, leg: :granny) == :pale)
+
+  tab.click("Pause")
+  tab.click("Start again")
+  wait(200ms)
+  expect tab.texts(role(:status)) == ["Dive under the rockfall, then pop up for the passengers."]
+  expect seen_at(tab, 0, 15.0) == :red and seen_at(tab, 2400, 15.0) != :red
+}
+
+test "a computer driver's head start is told too, and fits a small screen" {
+  set_time_limit(5m)
+  tab = open_menu()
+  tab.visit("/?pattern=6")
+  tab.click("Race Aunt Mabel")
+  tab.resize(480, 320)
+  wait_for_ledge(tab, "The Pocket")
+  expect tab.texts(role(:status)) == [
+    "Aunt Mabel gets a head start of 2 stitches. The first to pop up takes the front. Don't come up under them!",
+  ]
+  for (width, height) in small_screens {
+    tab.resize(width, height)
+    expect_fit(tab, height)
   }
 }

@@ -2,7 +2,7 @@ import test_tabs { BrowserTab, becomes_true, css, wait }
 import ./art/camera
 import ./art/layout { hairpin, on_road }
 import ./art/point { Point }
-import ./playing { Shade, colour_on_cloth, figures, open_game, shade }
+import ./playing { Shade, colour_on_cloth, figures, open_game, seen_at, shade }
 import ./rules/course { Leg }
 
 with test_tabs
@@ -85,6 +85,11 @@ test "a whole match ends in a sampler and a scorecard, and then another can begi
   wait(2s)
   tab.click("Race again")
   expect tab.texts(css("h2")) == ["Goat Meadow 1 of 6"] and figures(tab, "red") == ["0.0", "0", "0"]
+
+  // Each bus reaches 1.8 stitches from its own end.
+  wait(200ms)
+  expect [-1200, 1200, 54_800, 57_200].map(place => seen_at(tab, place, 15.0))
+    == [:red, :red, :blue, :blue]
 }
 
 // Where the results' buttons appear, there was a cloth to tap only a frame before.
