@@ -60,7 +60,7 @@ dd :global(svg) { width: 0.7em; height: 0.7em; margin-right: 0.15em; vertical-al
 }
 
 @media (max-width: 46rem) and (orientation: portrait) {
-  .dashboard { grid-template: "commentary commentary" 5.4rem "red blue" 9rem / 1fr 1fr; font-size: 0.95rem }
+  .dashboard { grid-template: "commentary commentary" 4.6rem "red blue" 8.6rem / 1fr 1fr; font-size: 0.95rem }
   .cab { flex-direction: column-reverse }
   .cab .patch { flex-basis: 5rem; font-size: 1.2rem }
   .patch small { font-size: 0.95rem }
