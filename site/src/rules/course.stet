@@ -40,6 +40,7 @@ pub fn Leg.uphill(self) -> Team {
 pub fn Leg.lay_out(self, seed: Int) -> Round {
   claim never panics
   claim result.ledge.obstacles.size == 2 * plan(self).size
+  claim result.red.travelled == 0 and result.blue.travelled == 0
 
   var rng = random.stream(seed, Int(self))
   var ledge = Ledge()

@@ -1,24 +1,40 @@
 // ledge.stet proves that there's room to dodge each obstacle. This proves that a bus can use it,
 // for one obstacle after another, and it's never run.
 import ./bus { Bus, Team, top_speed }
+import ./head_start
 import ./ledge { Ledge, ledge_length, reach, run_up }
+import ./round { Round }
 
-// On any ledge and from either end, a driver gets across by pressing at the same point of each
-// run-up, however early or late that is.
-pub proof fn a_bus_can_cross_without_a_snag(ledge: Ledge, team: Team, foresight: Int) {
+// Whatever the scores, a bus sets off before the run-up to everything that it has to press for.
+pub proof fn no_head_start_eats_into_a_run_up(ledge: Ledge, team: Team, red_lead: Int) {
+  spec bus = Round(ledge, team, [], red_lead: red_lead).bus(team)
+  claim every obstacle in ledge.obstacles {
+    obstacle.hazard.blocks != bus.side
+      or bus.travelled + run_up <= team.place_after(obstacle.at) - reach
+  }
+}
+
+// On any ledge, from either end and with any head start, a driver gets across by pressing at the
+// same point of each run-up, however early or late that is.
+pub proof fn a_bus_can_cross_without_a_snag(
+  ledge: Ledge,
+  team: Team,
+  fares_behind: Int,
+  foresight: Int,
+) {
   require 0 <= foresight <= run_up
-  claim dodge_along(ledge, team, foresight).has_arrived()
-  claim dodge_along(ledge, team, foresight).snags.is_empty()
+  claim dodge_along(ledge, team, fares_behind, foresight).has_arrived()
+  claim dodge_along(ledge, team, fares_behind, foresight).snags.is_empty()
 }
 
 // Presses whenever there's something in the way this far ahead.
-fn dodge_along(ledge: Ledge, team: Team, foresight: Int) -> Bus {
+fn dodge_along(ledge: Ledge, team: Team, fares_behind: Int, foresight: Int) -> Bus {
   require 0 <= foresight <= run_up
   claim terminates
   claim never panics
   claim result.has_arrived() and result.snags.is_empty()
 
-  var bus = Bus(team)
+  var bus = Bus(team, head_start: head_start.distance(ledge, fares_behind))
   while bus.is_racing() {
     decreases ledge_length - bus.travelled
     invariant bus.team == team and not bus.is_unpicked and bus.stall == 0 and bus.snags.is_empty()

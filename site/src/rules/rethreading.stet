@@ -71,7 +71,7 @@ fn Mender.see(edit self, move: Move) {
 fn follow(play: Play, team: Team) -> Mender {
   claim result.team == team and keeps_time(result)
 
-  var mender = Mender { round: Round(play.ledge, play.uphill, play.waiting), team }
+  var mender = Mender { round: play.start(), team }
   for move in play.moves {
     invariant mender.team == team and keeps_time(mender)
 

@@ -48,6 +48,8 @@ spec fn is_clear_if_rethreaded(bus: Bus, rival: Bus) -> Bool {
 
 // `red_lead` is red's score so far, less blue's.
 pub fn Round.new(ledge: Ledge, uphill: Team, waiting: List<Passenger>, red_lead: Int = 0) -> Round {
+  claim red_lead != 0 or (result.red.travelled == 0 and result.blue.travelled == 0)
+
   red = Bus(:red, head_start: head_start.distance(ledge, -red_lead))
   blue = Bus(:blue, head_start: head_start.distance(ledge, red_lead))
   Round { ledge, uphill, waiting, red, blue }

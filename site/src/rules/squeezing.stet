@@ -105,7 +105,7 @@ fn Onlooker.see(edit self, move: Move) {
 fn watch(play: Play, team: Team) -> Onlooker {
   claim result.team == team and agrees_with_round(result) and agrees_on_grace(result)
 
-  var onlooker = Onlooker { round: Round(play.ledge, play.uphill, play.waiting), team }
+  var onlooker = Onlooker { round: play.start(), team }
   for move in play.moves {
     invariant onlooker.team == team and agrees_with_round(onlooker)
     invariant agrees_on_grace(onlooker)

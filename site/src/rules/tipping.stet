@@ -57,7 +57,7 @@ data Tally { round: Round, tips: Int }
 fn count_tips(play: Play, team: Team) -> Tally {
   claim result.tips == if result.round.bus(team).tip is none { 0 } else { 1 }
 
-  var round = Round(play.ledge, play.uphill, play.waiting), tips = 0
+  var round = play.start(), tips = 0
   for move in play.moves {
     invariant tips == if round.bus(team).tip is none { 0 } else { 1 }
 

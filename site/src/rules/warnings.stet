@@ -10,8 +10,16 @@ const promised_ticks = ticks_a_second * 6 / 10
 
 pub type Move = tick | press(Team)
 
-// Any round, and all that has happened in it so far.
-pub data Play { ledge: Ledge, uphill: Team, waiting: List<Passenger>, moves: List<Move> }
+// Any round, with any head start, and all that has happened in it so far.
+pub data Play {
+  ledge: Ledge,
+  uphill: Team,
+  waiting: List<Passenger>,
+  red_lead: Int,
+  moves: List<Move>,
+}
+
+pub fn Play.start(self) -> Round { Round(@ledge, @uphill, @waiting, red_lead: @red_lead) }
 
 // A bus is unpicked only after 0.6 seconds of unbroken warning, unless its own press began that.
 pub proof fn nobody_is_unpicked_unwarned_or_untouched(play: Play, team: Team) {
@@ -91,7 +99,7 @@ fn Play.timed(self, team: Team) -> Timekeeper {
   claim result.team == team and warning_is_on_time(result) and wait_is_on_time(result)
   claim handover_is_on_time(result)
 
-  var keeper = Timekeeper { round: Round(@ledge, @uphill, @waiting), team }
+  var keeper = Timekeeper { round: @start(), team }
   for move in @moves {
     // These hold at the start of a round, and no tick or press can upset them.
     invariant keeper.team == team and warning_is_on_time(keeper) and wait_is_on_time(keeper)
