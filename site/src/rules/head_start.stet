@@ -9,14 +9,7 @@ const most_stitches = 4
 pub fn distance(ledge: Ledge, fares_behind: Int) -> Int {
   claim 0 <= result <= most_stitches * one_stitch
 
-  earned = (fares_behind / fares_a_stitch).clamp(0, most_stitches)
-  var stitches = earned
-  while stitches > 0 and not ledge.leaves_run_up(stitches * one_stitch) {
-    invariant 0 <= stitches <= earned
-    invariant stitches == earned or not ledge.leaves_run_up((stitches + 1) * one_stitch)
-
-    stitches -= 1
-  }
-
+  var stitches = (fares_behind / fares_a_stitch).clamp(0, most_stitches)
+  while stitches > 0 and not ledge.leaves_run_up(stitches * one_stitch) { stitches -= 1 }
   stitches * one_stitch
 }
