@@ -44,7 +44,8 @@ fn expect_right_of_way(game: Follower, holder: Team, is_rival_warned: Bool = tru
   expect game.tab.count(css(".gilded")) == 1 and game.tab.count(css(".{holder.name} .gilded")) == 1
 }
 
-// Nobody presses, so the bus that's climbing has right of way throughout.
+// Nobody presses, so the bus that's climbing has right of way, apart from a moment when a head
+// start makes it snag first.
 test "on every ledge, right of way shows from afar, and in each frame just before the meeting" {
   set_time_limit(10m)
   var game = Follower()
