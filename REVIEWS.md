@@ -47,8 +47,8 @@ README.md names each of these, so none counts as a bug. All were seen on the pag
 
 - 1,500 whole matches by the rules, with random presses, between friends and against each driver.
   No bus was unpicked from the other side of the cloth, no wait passed 0.6 seconds, no head start
-  was too long or sewn, and the gains and losses announced always matched the fares aboard. Of 5,514
-  unpickings, one came with a short warning after both pressed in one tick, as in question 1.
+  was too long or sewn, and the gains and losses announced always matched the fares aboard. A person
+  had under 0.6 seconds of warning only where it began with their own press, as README.md allows.
 - 18 whole matches on the built page, with random keys, pauses, frames of 0 to 5,000 ms, and windows
   down to 200 by 150 and 60 by 900. Each ended with two clicks on Save and one on Race again. Nothing
   threw an error, a pause held the race, and each verdict was the sum of its scorecard.
