@@ -50,6 +50,10 @@ class Tab:
         screen = {"width": width, "height": height, "deviceScaleFactor": pixel_ratio}
         self.call("Emulation.setDeviceMetricsOverride", mobile=False, **screen)
 
+    def set_reduced_motion(self, is_reduced):
+        wish = {"name": "prefers-reduced-motion", "value": "reduce" if is_reduced else "no-preference"}
+        self.call("Emulation.setEmulatedMedia", features=[wish])
+
     def click(self, label):
         self.run(f"""document.querySelector('[aria-label="{label}"]').click()""", userGesture=True)
 
