@@ -16,6 +16,7 @@ const hem_height = 60.0
 const length = 128.0
 const breadth = 24.0
 const letter_size = 14.0
+const crown_margin = 17.0
 
 fn enlargement(view: View) -> F64 { view.legible(letter_size) / letter_size }
 
@@ -47,40 +48,69 @@ pub fn draw(pen: Pen, leg: Leg, round: Round, view: View) {
   }
 
   // A pennant never says what isn't so.
-  claim before fly(_, _, bus, words, _, _, _) {
-    (words == "RIGHT OF WAY" and round.right_of_way() == bus.team)
-      or (words == "GIVE WAY!" and round.must_give_way(bus.team))
+  claim before fly(_, _, bus, rival, words, _, _, _) {
+    rival == round.bus(bus.team.rival())
+      and ((words == "RIGHT OF WAY" and round.right_of_way() == bus.team)
+        or (words == "GIVE WAY!" and round.must_give_way(bus.team)))
   }
 
   if not round.may_yet_meet() { return }
-  holder = round.right_of_way()
-  fly(pen, leg, round.bus(holder), "RIGHT OF WAY", floss.gold.lighter(10), floss.ink, view)
-  placed(pen, on_road(leg, round.bus(holder).place()).moved(0.0, -pole_height(view)), () => {
+  (holder, other) = (round.bus(round.right_of_way()), round.bus(round.right_of_way().rival()))
+  fly(pen, leg, holder, other, "RIGHT OF WAY", floss.gold.lighter(10), floss.ink, view)
+  placed(pen, crown_place(leg, holder, other, view), () => {
     pen.scale(enlargement(view), enlargement(view))
     crown(pen)
   })
 
-  if round.must_give_way(holder.rival()) {
-    fly(pen, leg, round.bus(holder.rival()), "GIVE WAY!", floss.ink, floss.snow, view)
+  if round.must_give_way(other.team) {
+    fly(pen, leg, other, holder, "GIVE WAY!", floss.ink, floss.snow, view)
   }
 }
 
-// A pennant streams out behind its bus, so the two don't overlap before the buses meet. Where that
-// would take it off the screen, it slides forward over its pole.
-fn fly(pen: Pen, leg: Leg, bus: Bus, words: Str, cloth: Floss, letters: Floss, view: View) {
+// A pennant streams out from its hoist, to the left if `outward` is -1 and to the right if it's 1.
+data Hang { hoist: F64, outward: F64 }
+
+// A pennant streams away from the rival, so the two never overlap. Where that would take it off the
+// screen, it slides back over its pole, but never past halfway to the rival.
+fn hang(leg: Leg, bus: Bus, rival: Bus, view: View) -> Hang {
+  pole = on_road(leg, bus.place()).x
+  halfway = (pole + on_road(leg, rival.place()).x) / 2.0
+  room = (length + 3.0) * enlargement(view)
+  is_on_the_left =
+    bus.place() < rival.place() or (bus.place() == rival.place() and bus.team == :red)
+  if is_on_the_left {
+    Hang { hoist: min(max(pole, view.corner.x + room), halfway), outward: -1.0 }
+  } else {
+    Hang { hoist: max(min(pole, view.far_corner.x - room), halfway), outward: 1.0 }
+  }
+}
+
+// The crown sits wholly on its bus's pennant, as near to the pole as that allows.
+fn crown_place(leg: Leg, bus: Bus, rival: Bus, view: View) -> Point {
+  foot = on_road(leg, bus.place())
+  Hang { hoist, outward } = hang(leg, bus, rival, view)
+  out = ((foot.x - hoist) * outward / enlargement(view)).clamp(crown_margin, length - crown_margin)
+  Point(hoist + out * outward * enlargement(view), foot.y - pole_height(view))
+}
+
+fn fly(
+  pen: Pen,
+  leg: Leg,
+  bus: Bus,
+  rival: Bus,
+  words: Str,
+  cloth: Floss,
+  letters: Floss,
+  view: View,
+) {
   foot = on_road(leg, bus.place())
   pole = (foot.moved(0.0, -46.0), foot.moved(0.0, -pole_height(view)))
   needle.sew(pen, [pole], floss.of_team(bus.team), 3.0 * enlargement(view))
 
-  room = (length + 3.0) * enlargement(view)
-  (behind, hoist) = match bus.team {
-    :red => (-1.0, max(foot.x, view.corner.x + room))
-    :blue => (1.0, min(foot.x, view.far_corner.x - room))
-  }
-
+  Hang { hoist, outward } = hang(leg, bus, rival, view)
   flutter = 2.5 * (F64(bus.travelled) / 350.0).sin()
   outline = [(0.0, 1.0), (1.0, 1.0), (0.93, 0.5), (1.0, 0.0), (0.0, 0.0), (0.0, 1.0)].map(
-    ((out, up)) => Point(out * length * behind, out * flutter - up * breadth)
+    ((out, up)) => Point(out * length * outward, out * flutter - up * breadth)
   )
   placed(pen, Point(hoist, foot.y - hem_height), () => {
     pen.scale(enlargement(view), enlargement(view))
@@ -91,7 +121,7 @@ fn fly(pen: Pen, leg: Leg, bus: Bus, words: Str, cloth: Floss, letters: Floss, v
     pen.font = "bold {letter_size}px Georgia, serif"
     pen.text_align = :center
     pen.fill_style = letters.css()
-    pen.fill_text(words, 61.0 * behind, flutter / 2.0 - 7.0, 106)
+    pen.fill_text(words, 61.0 * outward, flutter / 2.0 - 7.0, 106)
   })
 }
 

@@ -2,19 +2,22 @@ import test_tabs { css, role }
 import ../commentary { colour_name }
 import ../following { Device, Follower }
 import ../rules/bus { Team, bus_length }
+import ../rules/ledge { ledge_length }
 
 with test_tabs
 
 type Sign = gold_pennant | dark_pennant | crown
 
-// Fluff can drift across any one point, so it takes two out of three to make a pennant.
+// This looks on the side of the bus that's away from its rival.
 fn signs_over(game: Follower, team: Team) -> List<Sign> {
   var signs = List<Sign>()
   growth = enlargement(game.shot.view(game.canvas, 1.0))
-  hem = [500, 1000, 1500].map(distance => game.seen_behind(team, distance, 60.0 + 3.5 * growth))
-  if hem.count(shade => shade == :gold) >= 2 { signs.push(:gold_pennant) }
-  if hem.count(shade => shade == :dark) >= 2 { signs.push(:dark_pennant) }
-  if [31.0, 36.0].any(height => game.seen_behind(team, 0, 60.0 + height * growth) == :gold) {
+  away = if game.round().gap() >= 0 { 1 } else { -1 }
+  hem = [500, 1000, 1500].map(out => game.seen_behind(team, away * out, 60.0 + 3.5 * growth))
+  if hem.all(shade => shade == :gold) { signs.push(:gold_pennant) }
+  if hem.all(shade => shade == :dark) { signs.push(:dark_pennant) }
+  to_crown = away * (850.0 * growth).to_int_clamped()
+  if [31.0, 36.0].any(height => game.seen_behind(team, to_crown, 60.0 + height * growth) == :gold) {
     signs.push(:crown)
   }
 
@@ -118,4 +121,37 @@ test "right of way shows all through a wait nose to nose, which is over in 0.6 s
 
   game.next_frame()
   expect game.tab.texts(role(:status)) == ["Blue is unpicked, and loses its fares."]
+}
+
+type Place = Int where 0 <= it <= ledge_length
+type Width = Int where 200 <= it <= 4000
+
+// The camera can be anywhere, since it lags behind the race.
+test "wherever the buses and the camera are, each pennant keeps to its bus's half, under its crown" (
+  leg: Leg,
+  red_place: Place,
+  blue_place: Place,
+  looked_at: Place,
+  shot_width: Width,
+  screen_width: Width,
+) {
+  red = Bus(:red, head_start: red_place)
+  blue = Bus(:blue, head_start: ledge_length - each(red_place, blue_place))
+  shot = camera.Shot { centre: on_road(leg, looked_at), size: Point(F64(shot_width), 340.0) }
+  view = shot.view(Point(F64(screen_width), 500.0), 1.0)
+  (left, right) = if red.place() <= blue.place() { (red, blue) } else { (blue, red) }
+  halfway = (on_road(leg, left.place()).x + on_road(leg, right.place()).x) / 2.0
+  span = length * enlargement(view)
+  for (bus, rival, side, edge) in [
+    (left, right, -1.0, view.corner.x),
+    (right, left, 1.0, view.far_corner.x),
+  ] {
+    Hang { hoist, outward } = hang(leg, bus, rival, view)
+    expect outward == side and (hoist - halfway) * side >= 0.0
+
+    // It stays on the screen if there's room for it there.
+    if (edge - halfway) * side >= span { expect (edge - hoist) * side >= span }
+    to_crown = (crown_place(leg, bus, rival, view).x - hoist) * side
+    expect 15.0 * enlargement(view) < to_crown < span - 15.0 * enlargement(view)
+  }
 }

@@ -21,7 +21,6 @@ import ./workbox { Workbox }
 pub const surfaced: List<F64> = [0.0, 0.0]
 
 pub fn draw(pen: Pen, workbox: Workbox, leg: Leg, round: Round, depths: [F64], view: View) {
-  claim pennants.draw(leg: leg, round: round) called
   claim pennants.gild_longer_stitch(leg: leg, round: round) called
   claim bands.draw(leg: leg, round: round) called
 
@@ -36,7 +35,6 @@ pub fn draw(pen: Pen, workbox: Workbox, leg: Leg, round: Round, depths: [F64], v
   thread.mementos(pen, leg, [round.red, round.blue])
   passengers(pen, workbox, leg, round)
   for i, team in Team.all { bus_on_top(pen, workbox, leg, round.bus(team), depths[i]) }
-  pennants.draw(pen, leg, round, view)
 }
 
 fn obstacles(pen: Pen, picture: Patch, leg: Leg, round: Round, hazard: Hazard) {

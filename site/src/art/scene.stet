@@ -7,6 +7,7 @@ import ../rules/cues { Cue }
 import ./camera { Shot, View }
 import ./flurry { Flurry }
 import ./needle { Pen }
+import ./pennants
 import ./point { Point }
 import ./race
 import ./sampler
@@ -46,6 +47,7 @@ pub fn Scene.draw(
 ) {
   // Every picture has the round that's being raced, and so shows its right of way.
   claim race.draw(leg: contest.leg(), round: contest.round()) called
+  claim pennants.draw(leg: contest.leg(), round: contest.round()) called
 
   (scale, corner) = (@shot.scale(screen), @shot.corner(screen))
   pen.reset_transform()
@@ -55,6 +57,10 @@ pub fn Scene.draw(
 
   // Careful smoothing is slow, but without it the weave shimmers when it's seen from far off.
   pen.image_smoothing_quality = if scale < workbox.detail / 2.0 { :medium } else { :low }
-  sampler.draw(pen, workbox, contest, @depths, @shot.veil, @view(screen, pixel_ratio))
+  view = @view(screen, pixel_ratio)
+  sampler.draw(pen, workbox, contest, @depths, @shot.veil, view)
   @flurry.draw(pen)
+
+  // The pennants go last, so that nothing covers their words.
+  pennants.draw(pen, contest.leg(), contest.round(), view)
 }
