@@ -1,0 +1,59 @@
+"""Real key strokes, clicks and taps, which go down and come up separately."""
+
+RED, BLUE = ".red button", ".blue button"
+MUTE, PAUSE = ".corner button", '[aria-label="Pause"]'
+
+
+def point(tab, selector, across=0.5):
+    box = tab.run(f"document.querySelector({selector!r}).getBoundingClientRect().toJSON()")
+    return {"x": box["x"] + across * box["width"], "y": box["y"] + box["height"] / 2}
+
+
+def sides(tab):
+    """The side of the cloth that each person's bus is on, from red to blue."""
+    labels = tab.run("[...document.querySelectorAll('.cab button:enabled')].map(it => it.innerText)")
+    return ["front" if "Dive" in label else "back" for label in labels]
+
+
+def is_muted(tab):
+    return tab.run(f"document.querySelector({MUTE!r}).ariaLabel") == "Unmute"
+
+
+class Key:
+    CODES = {" ": ("Space", 32), "Enter": ("Enter", 13), "l": ("KeyL", 76)}
+
+    def __init__(self, tab, key, focus=None):
+        code, number = self.CODES[key]
+        self.tab, self.device, self.focus = tab, code, focus
+        self.key = {"key": key, "code": code, "windowsVirtualKeyCode": number}
+        self.text = "\r" if key == "Enter" else key
+
+    def down(self):
+        if self.focus:
+            self.tab.run(f"document.querySelector({self.focus!r}).focus()")
+        self.tab.call("Input.dispatchKeyEvent", type="keyDown", text=self.text, **self.key)
+
+    def repeat(self):
+        self.tab.call("Input.dispatchKeyEvent", type="keyDown", text=self.text, autoRepeat=True, **self.key)
+
+    def up(self):
+        self.tab.call("Input.dispatchKeyEvent", type="keyUp", **self.key)
+
+
+class Mouse:
+    BITS = {"left": 1, "middle": 4}
+    held = 0
+
+    def __init__(self, tab, selector, across=0.5, button="left"):
+        self.tab, self.device, self.at = tab, button, point(tab, selector, across)
+
+    def send(self, type):
+        Mouse.held ^= self.BITS[self.device]
+        buttons = {"button": self.device, "buttons": Mouse.held, "clickCount": 1}
+        self.tab.call("Input.dispatchMouseEvent", type=type, **buttons, **self.at)
+
+    def down(self):
+        self.send("mousePressed")
+
+    def up(self):
+        self.send("mouseReleased")
