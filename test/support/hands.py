@@ -57,3 +57,30 @@ class Mouse:
 
     def up(self):
         self.send("mouseReleased")
+
+
+class Finger:
+    held = {}
+
+    def __init__(self, tab, selector, across=0.5):
+        self.tab, self.device, self.at = tab, selector, point(tab, selector, across)
+
+    def down(self):
+        Finger.held[self] = {**self.at, "id": min({0, 1} - {it["id"] for it in Finger.held.values()})}
+        self.tab.call("Input.dispatchTouchEvent", type="touchStart", touchPoints=[*Finger.held.values()])
+
+    def up(self):
+        self.tab.call("Input.dispatchTouchEvent", type="touchEnd", touchPoints=[Finger.held.pop(self)])
+
+
+class ScreenReader:
+    """It sends a click, with no press before it."""
+
+    def __init__(self, tab, selector):
+        self.tab, self.device, self.selector = tab, "reader", selector
+
+    def down(self):
+        self.tab.run(f"document.querySelector({self.selector!r}).click()")
+
+    def up(self):
+        pass

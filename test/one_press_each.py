@@ -1,0 +1,103 @@
+#!/usr/bin/env python3
+"""Each key stroke, click or tap acts once, on what it was meant for, whatever else is held down."""
+import itertools
+import time
+
+from support.chromium import open_menu
+from support.hands import (
+    BLUE, MUTE, PAUSE, RED, Finger, Key, Mouse, ScreenReader, is_muted, sides,
+)
+
+faults = []
+
+
+def switches(tab):
+    """Those that are on. The race stands still, so only a press can flip one."""
+    on = {team for team, side in zip(["red", "blue"], sides(tab)) if side == "back"}
+    return on | ({"mute"} if is_muted(tab) else set()) | ({"pause"} if tab.says("Carry on") else set())
+
+
+def expect_flips(tab, story, steps, meant_for):
+    expected = switches(tab)
+    for switch in filter(None, meant_for):
+        expected ^= {switch}
+    for step in steps:
+        step()
+
+    # A tap's click comes a moment after the finger is lifted.
+    deadline = time.monotonic() + 2
+    while (seen := switches(tab)) != expected and time.monotonic() < deadline:
+        time.sleep(0.02)
+    if seen != expected:
+        faults.append(f"{story}: {sorted(seen ^ expected)} went wrong")
+
+
+def carry_on(tab):
+    tab.run("document.querySelector('dialog button')?.click()")
+
+
+def try_every_pair(tab):
+    strokes = [
+        ("Space", Key(tab, " "), "red"),
+        ("L", Key(tab, "l"), "blue"),
+        ("Enter on blue", Key(tab, "Enter", focus=BLUE), "blue"),
+        ("Enter on Mute", Key(tab, "Enter", focus=MUTE), "mute"),
+        ("a click on blue", Mouse(tab, BLUE), "blue"),
+        ("a click on red's half", Mouse(tab, "canvas", across=0.1), "red"),
+        ("a click on Mute", Mouse(tab, MUTE), "mute"),
+        ("a click on Pause", Mouse(tab, PAUSE), "pause"),
+        ("the middle button", Mouse(tab, BLUE, button="middle"), None),
+        ("a tap on red", Finger(tab, RED), "red"),
+        ("a tap on blue's half", Finger(tab, "canvas", across=0.9), "blue"),
+        ("a tap on Mute", Finger(tab, MUTE), "mute"),
+        ("a tap on Pause", Finger(tab, PAUSE), "pause"),
+        ("a screen reader on red", ScreenReader(tab, RED), "red"),
+    ]
+    for (name, first, its_switch), (other_name, second, other_switch) in itertools.permutations(strokes, 2):
+        # Pause puts a dialog over Mute, so those two aren't tried together.
+        if first.device == second.device or {its_switch, other_switch} in [{"pause"}, {"pause", "mute"}]:
+            continue
+        repeats = [stroke.repeat for stroke in [first, second] if isinstance(stroke, Key)]
+        for order, ups in [("inside", [second.up, first.up]), ("overlapping", [first.up, second.up])]:
+            steps = [first.down, second.down, *repeats, *ups]
+            expect_flips(tab, f"{other_name}, {order} {name}", steps, [its_switch, other_switch])
+            carry_on(tab)
+
+
+def try_pausing(tab):
+    """What was held down in the race, or in the dialog, does nothing more once that has changed."""
+    space, enter = Key(tab, " "), Key(tab, "Enter")
+    pause = ScreenReader(tab, PAUSE)
+    expect_flips(tab, "Space, then Pause", [space.down, pause.down], ["red", "pause"])
+    mouse, finger = Mouse(tab, "dialog button"), Finger(tab, "dialog button")
+    expect_flips(tab, "Space let go over Carry on", [space.repeat, mouse.down, space.up], [])
+    expect_flips(tab, "a click on Carry on", [mouse.up], ["pause"])
+
+    carry_on(tab)
+    tab.run(f"document.querySelector({PAUSE!r}).focus()")
+    expect_flips(tab, "Enter held on Pause", [enter.down, enter.repeat, enter.up], ["pause"])
+    expect_flips(tab, "Enter held on Carry on", [enter.down, enter.repeat, enter.up], ["pause"])
+
+    carry_on(tab)
+    thumb = Finger(tab, BLUE)
+    expect_flips(tab, "a thumb, then Pause", [thumb.down, pause.down], ["blue", "pause"])
+    expect_flips(tab, "a tap on Carry on", [finger.down, finger.up, thumb.up], ["pause"])
+    carry_on(tab)
+
+
+def try_the_menu(tab):
+    space, mouse = Key(tab, " "), Mouse(tab, MUTE)
+    expect_flips(tab, "a click on Mute in the menu", [space.down, mouse.down, space.up, mouse.up], ["mute"])
+    expect_flips(tab, "Space on Mute in the menu", [space.down, space.repeat, space.up], ["mute"])
+
+
+with open_menu() as tab:
+    tab.call("Emulation.setTouchEmulationEnabled", enabled=True, maxTouchPoints=2)
+    tab.resize(390, 700, pixel_ratio=1)
+    try_the_menu(tab)
+    tab.click("Race a friend")
+    tab.run_until("right of way")
+    try_pausing(tab)
+    try_every_pair(tab)
+
+assert faults == [], "\n".join(faults)
