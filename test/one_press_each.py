@@ -59,6 +59,9 @@ def try_every_pair(tab):
             continue
         repeats = [stroke.repeat for stroke in [first, second] if isinstance(stroke, Key)]
         for order, ups in [("inside", [second.up, first.up]), ("overlapping", [first.up, second.up])]:
+            # Stet would take this for the second half of a double tap that has changed the page.
+            if isinstance(first, Finger) and isinstance(second, ScreenReader):
+                time.sleep(0.5)
             steps = [first.down, second.down, *repeats, *ups]
             expect_flips(tab, f"{other_name}, {order} {name}", steps, [its_switch, other_switch])
             carry_on(tab)

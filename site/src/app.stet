@@ -7,6 +7,7 @@ import ./pause { PauseDialog }
 import ./results { Results }
 import ./sound { MuteButton }
 import ./stage { Stage }
+import ./strokes
 
 // However long a frame takes, the race never jumps ahead by more than a tenth of a second. (A time
 // that isn't a number doesn't move it at all.)
@@ -31,7 +32,11 @@ fn hear_key(event: KeyEvent) {
 }
 
 view Page() {
-  <main class="dark on-{game.screen.name}" on.keydown={hear_key(event)}>
+  <main
+    class="dark on-{game.screen.name}"
+    on.keydown={hear_key(event)}
+    on.mount={strokes.keep_apart()}
+  >
     <h1 class="sr-only">"Right of Stitch"</h1>
     <Stage/>
     <div class="corner">

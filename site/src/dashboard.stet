@@ -4,6 +4,7 @@ import ./commentary { colour_name }
 import ./game
 import ./rules/bus { Team }
 import ./rules/course { Leg }
+import ./strokes
 
 pub view Dashboard() {
   <section class="dashboard tray">
@@ -46,8 +47,10 @@ view DiveButton(team: Team, label: Str) {
 
   <button
     class="patch"
+    data-dives
     disabled={@is_computer}
     on.pointerdown={if event.button == 0 and not @is_computer { game.press(team) }}
+    on.mousedown={if strokes.is_second_button(event) and not @is_computer { game.press(team) }}
     on.click={if event.click_count == 0 { game.press(team) }}
   >
     {commentary.driver_name(game.contest, team)}
