@@ -1,0 +1,52 @@
+// Presses that are made while the buses stand nose to nose, on Goat Meadow in pattern 12.
+import ./bus { Team }
+import ./course { Leg }
+import ./round { Round }
+
+// The round after each tick, by its number. A press comes just after the tick that it names.
+fn moments(presses: [(Int, Team)]) -> List<Round> {
+  var round = Leg.meadow.lay_out(12), rounds = List<Round>()
+  while not round.is_over() {
+    rounds.push(round)
+    for (tick, team) in presses {
+      if tick == round.clock { round.press(team) }
+    }
+
+    round.tick()
+  }
+
+  rounds + [round]
+}
+
+// Red gives up right of way just before the meeting, and the buses wait from tick 946.
+fn after_red_yields(presses: List<(Int, Team)>) -> List<Round> {
+  dodges: List<(Int, Team)> = [(340, :red), (340, :blue), (550, :red), (584, :blue)]
+  moments(dodges + [(930, :red), (931, :red)] + presses)
+}
+
+fn unpicking(rounds: [Round]) -> (Team, Int)? {
+  round = try rounds.first_where(it => it.red.is_unpicked or it.blue.is_unpicked)
+  (if round.red.is_unpicked { Team.red } else { Team.blue }, round.clock)
+}
+
+fn takings(rounds: [Round]) -> (Int, Int)? {
+  rounds.last().map(it => (it.red.fares, it.blue.fares))
+}
+
+test "when both press in one frame of a wait, the bus that loses right of way has 0.6 seconds" {
+  (first, second) = each((Team.red, Team.blue), (Team.blue, Team.red))
+  rounds = after_red_yields([(1048, first), (1048, second)])
+  expect rounds.find_where(it => it.is_nose_to_nose) == 946
+  expect rounds[946..1049].all(it => it.must_give_way(:red))
+  expect rounds[1049..1169].all(it => it.is_nose_to_nose and it.must_give_way(:blue))
+  expect unpicking(rounds) == (Team.blue, 1169)
+
+  ducked = after_red_yields([(1048, first), (1048, second), (1108, :blue)])
+  expect unpicking(ducked) is none and takings(ducked) == (5, 9)
+}
+
+test "a wait with no press in it runs out, and presses a tick apart begin a new one" {
+  expect unpicking(after_red_yields([])) == (Team.red, 1051)
+  expect takings(after_red_yields([])) == (3, 9)
+  expect unpicking(after_red_yields([(1048, :red), (1049, :blue)])) == (Team.blue, 1170)
+}
