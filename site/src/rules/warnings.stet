@@ -21,7 +21,8 @@ pub data Play {
 
 pub fn Play.start(self) -> Round { Round(@ledge, @uphill, @waiting, red_lead: @red_lead) }
 
-// A bus is unpicked only after 0.6 seconds of unbroken warning, unless its own press began that.
+// A bus is unpicked only after 0.6 seconds of unbroken warning, unless it began that itself, by a
+// press when its rival already had right of way.
 pub proof fn nobody_is_unpicked_unwarned_or_untouched(play: Play, team: Team) {
   spec keeper = play.timed(team)
 
@@ -31,14 +32,13 @@ pub proof fn nobody_is_unpicked_unwarned_or_untouched(play: Play, team: Team) {
   claim are_touching(keeper.round)
 }
 
-// A bus unpicks its rival only after holding right of way for 0.6 seconds. A wait is never
-// lengthened, so that leaves out a rival who gave right of way up during one.
+// A bus unpicks its rival only after holding right of way for 0.6 seconds.
 pub proof fn right_of_way_has_stood_before_it_counts(play: Play, team: Team) {
   spec keeper = play.timed(team)
 
   require not keeper.round.bus(team).is_unpicked and keeper.after(:tick).round.bus(team).is_unpicked
 
-  claim keeper.outranked_for >= promised_ticks or keeper.yielded_in_a_wait
+  claim keeper.outranked_for >= promised_ticks
 }
 
 pub proof fn a_wait_nose_to_nose_is_short(play: Play, team: Team) {
@@ -51,14 +51,13 @@ data Timekeeper {
   team: Team,
   // The ticks in a row for which the bus has been told to give way.
   warned_for: Size = 0,
-  // Whether its own driver pressed between the last tick with no warning and the first with one.
+  // Whether its own driver pressed, without right of way, between the last tick with no warning and
+  // the first with one.
   pressed_into_it: Bool = false,
   // The ticks in a row for which the buses have touched on the same side, and neither was unpicked.
   stood_for: Size = 0,
   // The whole ticks for which the rival has had right of way without a break.
   outranked_for: Size = 0,
-  // Whether the rival got it by a press that was made while the buses stood touching.
-  yielded_in_a_wait: Bool = false,
 }
 
 fn Timekeeper.after(self, move: Move) -> Timekeeper {
@@ -66,7 +65,8 @@ fn Timekeeper.after(self, move: Move) -> Timekeeper {
   match move {
     :press(team) => {
       next.round.press(team)
-      if team == @team and @warned_for == 0 { next.pressed_into_it = true }
+      is_dare = team == @team and @round.right_of_way() != team
+      if is_dare and @warned_for == 0 { next.pressed_into_it = true }
     }
     :tick => {
       next.round.tick()
@@ -80,7 +80,6 @@ fn Timekeeper.after(self, move: Move) -> Timekeeper {
 
   if @round.right_of_way() == @team {
     next.outranked_for = 0
-    next.yielded_in_a_wait = move == :press(@team) and @stood_for > 0
   } else if move == :tick {
     next.outranked_for += 1
   }
@@ -126,7 +125,6 @@ spec fn warning_is_on_time(keeper: Timekeeper) -> Bool {
 spec fn handover_is_on_time(keeper: Timekeeper) -> Bool {
   (round, owed) = (keeper.round, promised_ticks - keeper.outranked_for)
   round.right_of_way() == keeper.team
-    or keeper.yielded_in_a_wait
     or round.notice >= owed
     or round.gap() >= bus_length + owed * 2 * top_speed
 }
