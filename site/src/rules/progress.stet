@@ -3,12 +3,13 @@ import ./bus { Bus, Team, stall_ticks }
 import ./ledge { Ledge, Obstacle, ledge_length }
 import ./promises { after_a_press, after_a_tick }
 import ./round { Round, notice_ticks, rethreading_ticks }
+import ./warnings { handovers_left }
 
 // There's only so much racing left. Every tick uses some up, and no press adds any.
 pub proof fn a_race_ends(round: Round, team: Team) {
   require round.red.travelled < ledge_length or round.blue.travelled < ledge_length
   claim 0 <= racing_left(after_a_tick(round)) < racing_left(round)
-  claim racing_left(after_a_press(round, team)) == racing_left(round)
+  claim 0 <= racing_left(after_a_press(round, team)) <= racing_left(round)
 
   driving_runs_down(round.red, round.ledge)
   driving_runs_down(round.blue, round.ledge)
@@ -17,8 +18,10 @@ pub proof fn a_race_ends(round: Round, team: Team) {
 // At worst, there's a whole wait nose to nose before each tick of driving or rethreading.
 spec fn racing_left(round: Round) -> Int {
   driving = driving_left(round.red, round.ledge) + driving_left(round.blue, round.ledge)
-  (driving + rethreading_left(round)) * (notice_ticks + 1)
-    + if round.is_nose_to_nose { round.notice } else { notice_ticks }
+  longest_wait = 3 * notice_ticks
+  waiting = round.notice + handovers_left(round) * notice_ticks
+  (driving + rethreading_left(round)) * (longest_wait + 1)
+    + if round.is_nose_to_nose { waiting } else { longest_wait }
 }
 
 // A round has one unpicking at most, and then a countdown and the rethreading itself.

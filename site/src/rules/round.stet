@@ -140,12 +140,10 @@ pub fn Round.press(edit self, team: Team) {
   holder = @right_of_way()
   if team == :red { @red.plunge() } else { @blue.plunge() }
 
-  // A climbing bus keeps right of way through a press if its rival has no stitch either.
-  is_news = @right_of_way() != holder or @must_give_way(team.rival())
-
-  // A wait that has begun isn't started again, or pressing twice between ticks could hold the race
-  // up for ever.
-  if is_news and not @is_nose_to_nose { @notice = notice_ticks }
+  // A climbing bus keeps right of way through a press if its rival has no stitch either. That
+  // doesn't start a wait again, or pressing twice between ticks could hold the race up for ever.
+  is_ambush = @must_give_way(team.rival()) and not @is_nose_to_nose
+  if @right_of_way() != holder or is_ambush { @notice = notice_ticks }
 }
 
 // A meeting is settled before anything moves, so it goes by the right of way as it last stood.

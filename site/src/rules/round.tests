@@ -132,7 +132,7 @@ test "a snagged bus has 0.6 seconds to give way to a rival who comes through bes
   expect unpicked(round) == if gives_way { [] } else { [:blue] }
 }
 
-test "two presses at once don't stretch a wait nose to nose" {
+test "two presses at once don't stretch a wait, if right of way stays where it is" {
   pair = each([Team.red, :red], [Team.blue, :blue], [Team.red, :blue], [Team.blue, :red])
   var round = ambushed_by_red()
   for _ in 0..120 {

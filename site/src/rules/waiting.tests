@@ -1,9 +1,10 @@
-// Presses that are made while the buses stand nose to nose, on Goat Meadow in pattern 12.
-import ./bus { Team }
+// Presses that are made while the buses stand nose to nose.
+import ./bus { Team, bus_length }
 import ./course { Leg }
+import ./ledge { Ledge }
 import ./round { Round }
 
-// The round after each tick, by its number. A press comes just after the tick that it names.
+// Pattern 12's Goat Meadow after each tick. A press comes just after the tick that it names.
 fn moments(presses: [(Int, Team)]) -> List<Round> {
   var round = Leg.meadow.lay_out(12), rounds = List<Round>()
   while not round.is_over() {
@@ -49,4 +50,30 @@ test "a wait with no press in it runs out, and presses a tick apart begin a new 
   expect unpicking(after_red_yields([])) == (Team.red, 1051)
   expect takings(after_red_yields([])) == (3, 9)
   expect unpicking(after_red_yields([(1048, :red), (1049, :blue)])) == (Team.blue, 1170)
+}
+
+// Both come up to the meeting with a tick's worth of stitch. After that, whoever has right of way
+// dives and pops up again each time that the wait is about to run out.
+test "the longest wait is a tick short of 1.8 seconds" {
+  uphill = each(Team.red, Team.blue)
+  var round = Round(Ledge(), uphill, [])
+  while round.gap() >= bus_length {
+    for team in [uphill.rival(), uphill.rival(), uphill, uphill] { round.press(team) }
+    round.tick()
+  }
+
+  var holders = List<Team>()
+  while round.may_yet_meet() {
+    holder = round.right_of_way()
+    if round.notice == 0 {
+      for _ in 0..2 { round.press(holder) }
+    }
+
+    round.tick()
+    if round.is_nose_to_nose { holders.push(round.right_of_way()) }
+  }
+
+  expect holders
+    == List.filled(119, uphill) + List.filled(120, uphill.rival()) + List.filled(120, uphill)
+  expect round.bus(uphill.rival()).is_unpicked
 }

@@ -41,8 +41,17 @@ pub proof fn right_of_way_has_stood_before_it_counts(play: Play, team: Team) {
   claim keeper.outranked_for >= promised_ticks
 }
 
+// Only a change in right of way starts a wait's 0.6 seconds again, and it never lasts over 1.8.
 pub proof fn a_wait_nose_to_nose_is_short(play: Play, team: Team) {
-  claim play.timed(team).stood_for <= promised_ticks
+  claim play.timed(team).stood_unchanged_for <= promised_ticks
+  claim play.timed(team).stood_for <= 3 * promised_ticks
+}
+
+// No stitch grows during a wait, and a press ends one. So right of way can go from the climbing bus
+// to its rival and back, and then it stays, since the climbing bus has the tie.
+pub spec fn handovers_left(round: Round) -> Int {
+  if round.right_of_way() != round.uphill { return 1 }
+  if round.bus(round.uphill.rival()).stitch > 0 { 2 } else { 0 }
 }
 
 // Someone with a stopwatch, who follows one team's bus and knows nothing of the round's notice.
@@ -56,6 +65,8 @@ data Timekeeper {
   pressed_into_it: Bool = false,
   // The ticks in a row for which the buses have touched on the same side, and neither was unpicked.
   stood_for: Size = 0,
+  // Those of them that have passed since right of way last changed hands.
+  stood_unchanged_for: Size = 0,
   // The whole ticks for which the rival has had right of way without a break.
   outranked_for: Size = 0,
 }
@@ -75,9 +86,11 @@ fn Timekeeper.after(self, move: Move) -> Timekeeper {
       next.pressed_into_it = is_warned and @pressed_into_it
       is_standing = are_touching(@round) and are_touching(next.round)
       next.stood_for = if is_standing { @stood_for + 1 } else { 0 }
+      next.stood_unchanged_for = if is_standing { @stood_unchanged_for + 1 } else { 0 }
     }
   }
 
+  if next.round.right_of_way() != @round.right_of_way() { next.stood_unchanged_for = 0 }
   if @round.right_of_way() == @team {
     next.outranked_for = 0
   } else if move == :tick {
@@ -117,8 +130,8 @@ spec fn warning_is_on_time(keeper: Timekeeper) -> Bool {
   if keeper.pressed_into_it { return true }
   if keeper.warned_for > 0 { return has_time }
 
-  // A press gives no new notice during a wait, so the unwarned bus has to be safe from one.
-  if round.is_nose_to_nose { return round.right_of_way() == keeper.team }
+  // During a wait, an ambush gives no new notice, so the unwarned bus has to be safe from one.
+  if round.is_nose_to_nose { return round.right_of_way() == keeper.team or has_time }
   has_time or not round.must_give_way(keeper.team)
 }
 
@@ -130,6 +143,9 @@ spec fn handover_is_on_time(keeper: Timekeeper) -> Bool {
 }
 
 spec fn wait_is_on_time(keeper: Timekeeper) -> Bool {
-  keeper.stood_for + keeper.round.notice <= promised_ticks
-    and keeper.round.is_nose_to_nose == (keeper.stood_for > 0)
+  round = keeper.round
+  keeper.stood_unchanged_for + round.notice <= promised_ticks
+    and keeper.stood_unchanged_for <= keeper.stood_for
+    and keeper.stood_for + round.notice + handovers_left(round) * promised_ticks <= 3 * promised_ticks
+    and round.is_nose_to_nose == (keeper.stood_for > 0)
 }
