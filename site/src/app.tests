@@ -33,6 +33,21 @@ test "the sound stays off after a reload" {
   expect tab.is_visible("Mute")
 }
 
+test "when storage is full, Mute works with no notice until the page is closed" {
+  (first, second) = each(("Mute", "Unmute"), ("Unmute", "Mute"))
+  tab = open_menu()
+  if first == "Unmute" { tab.click("Mute") }
+  tab.set_storage_full(true)
+  tab.click(first)
+  tab.hide()
+  tab.show()
+  tab.click("Race a friend")
+  wait(1s)
+  expect tab.is_visible(second) and not tab.has_text(css("body"), "couldn't be saved")
+  tab.click(second)
+  expect tab.is_visible(first) and not tab.has_text(css("body"), "couldn't be saved")
+}
+
 test "an address with a senseless pattern still gives a race" {
   tab = open_menu()
   tab.visit("/?pattern={each("tartan", "-1", "99999999999")}")
