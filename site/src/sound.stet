@@ -5,7 +5,8 @@ import storage
 import ./rules/cues { Cue }
 import ./tunes { Note }
 
-live is_muted = storage.slot("muted", false)
+// A setting that can't be saved lasts until the page is closed. A notice would cover the buttons.
+live is_muted = storage.slot("muted", false, shows_notice: false)
 
 var audio: AudioContext? = none
 
