@@ -1,0 +1,43 @@
+#!/usr/bin/env python3
+"""A match begins with a clean ledge, and so does the menu's race, whatever came before."""
+from support.chromium import open_menu
+
+PENNANTS = {"RIGHT OF WAY", "GIVE WAY!"}
+
+
+def choose(tab, label):
+    buttons = "[...document.querySelectorAll('button')]"
+    tab.run(f"{buttons}.find(it => (it.ariaLabel ?? it.innerText) == {label!r}).click()")
+
+
+def escape(tab):
+    tab.call("Input.dispatchKeyEvent", type="keyDown", key="Escape")
+
+
+def words(tab):
+    return [line["words"] for line in tab.run("measure()") if line["words"] not in PENNANTS]
+
+
+def expect_clean_countdown(tab, story, frames=20):
+    for _ in range(frames):
+        tab.run("runFrames(1, 100)")
+        names = {"Red", "Blue", "Mr Tack", "Aunt Mabel"}
+        assert {*words(tab)} <= {"3", "2", "1", *names}, (story, words(tab))
+        assert tab.run("wisps") == 0, (story, "there's fluff")
+
+
+def pause_as_blue_is_unpicked(tab):
+    tab.run_until("Blue is unpicked")
+    assert {"Unpicked! −4", "+2"} <= {*words(tab)} and tab.run("wisps") > 0
+    escape(tab)
+    tab.run("runFrames(50, 100)")
+
+
+with open_menu("reading.js", "fluffing.js") as tab:
+    tab.resize(480, 320, pixel_ratio=1)
+    choose(tab, "Race a friend")
+    for way in [["Start again"], ["Change rival", "Race a friend"], ["Change rival"]]:
+        pause_as_blue_is_unpicked(tab)
+        for label in way:
+            choose(tab, label)
+        expect_clean_countdown(tab, way)
