@@ -1,25 +1,11 @@
 #!/usr/bin/env python3
 """A match begins with a clean ledge, and so does the menu's race, whatever came before."""
 from support.chromium import open_menu
-
-PENNANTS = {"RIGHT OF WAY", "GIVE WAY!"}
-
-
-def choose(tab, label):
-    buttons = "[...document.querySelectorAll('button')]"
-    tab.run(f"{buttons}.find(it => (it.ariaLabel ?? it.innerText) == {label!r}).click()")
+from support.restarting import choose, escape, words
 
 
-def escape(tab):
-    tab.call("Input.dispatchKeyEvent", type="keyDown", key="Escape")
-
-
-def words(tab):
-    return [line["words"] for line in tab.run("measure()") if line["words"] not in PENNANTS]
-
-
-def expect_clean_countdown(tab, story, frames=20):
-    for _ in range(frames):
+def expect_clean_countdown(tab, story):
+    for _ in range(20):
         tab.run("runFrames(1, 100)")
         names = {"Red", "Blue", "Mr Tack", "Aunt Mabel"}
         assert {*words(tab)} <= {"3", "2", "1", *names}, (story, words(tab))

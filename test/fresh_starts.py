@@ -1,0 +1,47 @@
+#!/usr/bin/env python3
+"""However and whenever a race is left, the next one begins with just the picture that it always
+does. With motion reduced, the camera is in place from the first frame."""
+import random
+
+from support.chromium import open_menu
+from support.restarting import choose, escape, words
+
+chance, pictures, faults = random.Random(12), [], []
+
+
+def play(tab, frames):
+    for _ in range(frames):
+        if key := chance.choice(["a", "l", *[None] * 6]):
+            tab.call("Input.dispatchKeyEvent", type="keyDown", key=key)
+        tab.run("runFrames(1, 100)")
+
+
+def begin(tab, story, *labels):
+    for label in labels:
+        choose(tab, label)
+    tab.run("runFrames(1, 20)")
+    if (words(tab), tab.run("wisps")) != (["3"], 0):
+        faults.append(f"{story}, {labels} shows {words(tab)} and {tab.run('wisps')} wisps")
+
+    # The menu's race has a new layout each time.
+    elif not tab.says("Choose your rival"):
+        pictures.append(tab.run("document.querySelector('canvas').toDataURL()"))
+        if pictures[-1] != pictures[0]:
+            faults.append(f"{story}, {labels} shows another picture")
+
+
+with open_menu("reading.js", "fluffing.js") as tab:
+    tab.resize(480, 320, pixel_ratio=1)
+    tab.set_reduced_motion(True)
+    begin(tab, "at first", "Race a friend")
+
+    # These run from the first frame of a countdown to the rest after the race.
+    for frames in [0, 9, 22, *chance.sample(range(30, 150), 5)]:
+        for way in [["Start again"], ["Change rival", "Race a friend"], ["Change rival"]]:
+            play(tab, frames)
+            escape(tab)
+            begin(tab, f"after {frames} frames", *way)
+        play(tab, frames)
+        begin(tab, f"after {frames} frames of the menu", "Race a friend")
+
+assert faults == [], "\n".join(faults)
