@@ -8,7 +8,7 @@ const tick_ms = 1000.0 / F64(ticks_a_second)
 
 pub type Screen = menu | race | sampler
 
-pub var contest = demonstration()
+pub var contest = demonstration(0)
 pub var is_paused = false
 
 // Time that has passed, but doesn't yet add up to a tick.
@@ -25,9 +25,11 @@ pub live screen: Screen = if @contest.seats.red is not none {
 
 pub live is_solo = @contest.seats.blue is not none
 
-fn demonstration() -> Contest {
-  Contest(random_pattern(), Seats { red: :tack, blue: :mabel }, first_leg: :summit)
+fn demonstration(serial: Int) -> Contest {
+  Contest(random_pattern(), Seats { red: :tack, blue: :mabel }, first_leg: :summit, serial: serial)
 }
+
+fn next_serial() -> Int { @contest.serial + 1 }
 
 fn random_pattern() -> u32 { u32(Random.below(10_000)) }
 
@@ -36,7 +38,8 @@ fn pattern_in_address() -> u32? { u32.of(try router.query("pattern")?.to_int()) 
 
 // With no rival, a friend drives blue.
 pub fn start(rival: Driver?) {
-  @contest = Contest(pattern_in_address() else random_pattern(), Seats { blue: rival })
+  pattern = pattern_in_address() else random_pattern()
+  @contest = Contest(pattern, Seats { blue: rival }, serial: next_serial())
   @spare_ms = 0.0
   @is_paused = false
 }
@@ -44,7 +47,7 @@ pub fn start(rival: Driver?) {
 pub fn rematch() { start(@contest.seats.blue) }
 
 pub fn leave() {
-  @contest = demonstration()
+  @contest = demonstration(next_serial())
   @is_paused = false
 }
 
@@ -67,7 +70,7 @@ pub fn advance(ms: F64) {
     @contest.tick()
   }
 
-  if @screen == :menu and @contest.phase == :over { @contest = demonstration() }
+  if @screen == :menu and @contest.phase == :over { @contest = demonstration(next_serial()) }
 }
 
 // Someone who's playing alone may use either team's controls.

@@ -35,7 +35,12 @@ fn press_half(event: PointerEvent) {
 fn run(canvas: HTMLCanvasElement) {
   pen = canvas.get_context("2d") else return
   var workbox = Workbox(detail_needed())
-  var shown = Frame { scene: Scene(wanted_shot()), contest: game.contest, size: Point(0.0, 0.0) }
+  var shown = Frame {
+    scene: Scene(game.contest, wanted_shot()),
+    contest: game.contest,
+    size: Point(0.0, 0.0),
+  }
+
   var last_time = await Window.next_frame()
   mark(pen)
   loop {

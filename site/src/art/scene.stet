@@ -15,9 +15,12 @@ import ./workbox { Workbox }
 
 const dive_seconds = 0.13
 
-pub type Scene { shot: Shot, depths: List<F64> = race.surfaced, flurry: Flurry }
+// `serial` is that of the match that it shows.
+pub type Scene { serial: Int, shot: Shot, depths: List<F64> = race.surfaced, flurry: Flurry }
 
-pub fn Scene.new(shot: Shot) -> Scene { Scene { shot, flurry: Flurry() } }
+pub fn Scene.new(contest: Contest, shot: Shot) -> Scene {
+  Scene { serial: contest.serial, shot, flurry: Flurry() }
+}
 
 pub fn Scene.move_camera(edit self, wanted: Shot, fraction: F64) {
   @shot = @shot.toward(wanted, fraction)
@@ -26,6 +29,8 @@ pub fn Scene.move_camera(edit self, wanted: Shot, fraction: F64) {
 pub fn Scene.view(self, screen: Point, pixel_ratio: F64) -> View { @shot.view(screen, pixel_ratio) }
 
 pub fn Scene.advance(edit self, contest: Contest, cues: [Cue], seconds: F64, view: View) {
+  // Only the camera carries over to another match.
+  if contest.serial != @serial { self = Scene(contest, @shot) }
   for cue in cues { @flurry.mark(cue, contest, view) }
   @flurry.advance(seconds)
   for team in Team.all {

@@ -18,6 +18,8 @@ pub fn Seats.driver(self, team: Team) -> Driver? {
 }
 
 pub type Contest {
+  // This tells a match from the one whose place it takes, which may be the same in every other way.
+  pub readonly serial: Int,
   pub readonly seed: u32,
   pub readonly seats: Seats,
   // There's a round for every leg, whether it's finished, being raced or still to come.
@@ -27,8 +29,9 @@ pub type Contest {
 }
   claim 0 <= @index < @rounds.size
 
-pub fn Contest.new(seed: u32, seats: Seats, first_leg: Leg = :meadow) -> Contest {
-  Contest { seed, seats, rounds: Leg.all.map(leg => leg.lay_out(seed)), index: Int(first_leg) }
+pub fn Contest.new(seed: u32, seats: Seats, first_leg: Leg = :meadow, serial: Int = 0) -> Contest {
+  rounds = Leg.all.map(leg => leg.lay_out(seed))
+  Contest { serial, seed, seats, rounds, index: Int(first_leg) }
 }
 
 pub fn Contest.round(self) -> read Round { @rounds[@index] }

@@ -35,10 +35,7 @@ pub fn between(before: Contest, after: Contest) -> List<Cue> {
 
 // A match that has taken another's place begins its own count, even from the same number.
 fn is_same_beat(before: Contest, after: Contest) -> Bool {
-  (:countdown(was_left), :countdown(left)) = (before.phase, after.phase) else return false
-  is_same_countdown =
-    after.seats == before.seats and after.index == before.index and left <= was_left
-  is_same_countdown and after.count() == before.count()
+  after.serial == before.serial and after.index == before.index and after.count() == before.count()
 }
 
 fn of_buses(before: Round, after: Round) -> List<Cue> {

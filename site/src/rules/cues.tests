@@ -149,16 +149,16 @@ test "a bus that's rethreaded from the back is told once, and not as a press" {
 
 type Age = Int where 1 <= it <= 3000
 
-// A match that's started again is taken to be over a frame old, since its "3" has only just been
-// told otherwise.
 test "a countdown has three beats, whatever the match before it was doing" (
   earlier_seats: Seats,
   seats: Seats,
   age: Age,
   frame_ticks: FrameTicks,
 ) {
-  var before = Contest(12, earlier_seats), contest = Contest(12, seats), cues = List<Cue>()
-  for _ in 0..age + if seats == earlier_seats { frame_ticks } else { 0 } { before.tick() }
+  var before = Contest(12, earlier_seats)
+  var contest = Contest(12, seats, serial: 1)
+  var cues = List<Cue>()
+  for _ in 0..age { before.tick() }
   while contest.phase != :racing {
     for _ in 0..frame_ticks { contest.tick() }
     cues += between(before, contest)
@@ -171,5 +171,5 @@ test "a countdown has three beats, whatever the match before it was doing" (
 test "a match that's started again on the second ledge's first beat has a first beat of its own" {
   var before = Contest(12, Seats {})
   while before.index == 0 { before.tick() }
-  expect between(before, Contest(12, Seats {})) == [:counted]
+  expect between(before, Contest(12, Seats {}, serial: 1)) == [:counted]
 }

@@ -146,6 +146,7 @@ spec fn wait_is_on_time(keeper: Timekeeper) -> Bool {
   round = keeper.round
   keeper.stood_unchanged_for + round.notice <= promised_ticks
     and keeper.stood_unchanged_for <= keeper.stood_for
-    and keeper.stood_for + round.notice + handovers_left(round) * promised_ticks <= 3 * promised_ticks
+    and keeper.stood_for + round.notice + handovers_left(round) * promised_ticks
+      <= 3 * promised_ticks
     and round.is_nose_to_nose == (keeper.stood_for > 0)
 }
