@@ -5,7 +5,7 @@ import itertools
 from support.chromium import open_menu
 from support.flying import DARK, GOLD, RIVAL, faults, stitches_past
 from support.looking import lettering
-from support.racing import Race, keys
+from support.race import Race, keys
 
 # The presses, a tick of the wait, how far past red is, who has right of way, and the unpicking.
 WAITS = [

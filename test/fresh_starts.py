@@ -4,7 +4,8 @@ does. With motion reduced, the camera is in place from the first frame."""
 import random
 
 from support.chromium import open_menu
-from support.restarting import choose, escape, words
+from support.inputs import Key
+from support.restarting import words
 
 chance, pictures, faults = random.Random(12), [], []
 
@@ -12,14 +13,14 @@ chance, pictures, faults = random.Random(12), [], []
 def play(tab, frames):
     for _ in range(frames):
         if key := chance.choice(["a", "l", *[None] * 6]):
-            tab.call("Input.dispatchKeyEvent", type="keyDown", key=key)
-        tab.run("runFrames(1, 100)")
+            Key(tab, key).press()
+        tab.run_frames()
 
 
 def begin(tab, story, *labels):
     for label in labels:
-        choose(tab, label)
-    tab.run("runFrames(1, 20)")
+        tab.click(label)
+    tab.run_frames(ms=20)
     if (words(tab), tab.run("wisps")) != (["3"], 0):
         faults.append(f"{story}, {labels} shows {words(tab)} and {tab.run('wisps')} wisps")
 
@@ -31,7 +32,7 @@ def begin(tab, story, *labels):
 
 
 with open_menu("reading.js", "fluffing.js") as tab:
-    tab.resize(480, 320, pixel_ratio=1)
+    tab.resize(480, 320)
     tab.set_reduced_motion(True)
     begin(tab, "at first", "Race a friend")
 
@@ -39,7 +40,7 @@ with open_menu("reading.js", "fluffing.js") as tab:
     for frames in [0, 9, 22, *chance.sample(range(30, 150), 5)]:
         for way in [["Start again"], ["Change rival", "Race a friend"], ["Change rival"]]:
             play(tab, frames)
-            escape(tab)
+            Key(tab, "Escape").press()
             begin(tab, f"after {frames} frames", *way)
         play(tab, frames)
         begin(tab, f"after {frames} frames of the menu", "Race a friend")

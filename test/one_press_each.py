@@ -4,7 +4,7 @@ import itertools
 import time
 
 from support.chromium import open_menu
-from support.hands import (
+from support.inputs import (
     BLUE, MUTE, PAUSE, RED, Finger, Key, Mouse, ScreenReader, is_muted, sides,
 )
 
@@ -33,7 +33,8 @@ def expect_flips(tab, story, steps, meant_for):
 
 
 def carry_on(tab):
-    tab.run("document.querySelector('dialog button')?.click()")
+    if tab.says("Carry on"):
+        tab.click("Carry on")
 
 
 def try_every_pair(tab):
@@ -51,7 +52,7 @@ def try_every_pair(tab):
         ("a tap on blue's half", Finger(tab, "canvas", across=0.9), "blue"),
         ("a tap on Mute", Finger(tab, MUTE), "mute"),
         ("a tap on Pause", Finger(tab, PAUSE), "pause"),
-        ("a screen reader on red", ScreenReader(tab, RED), "red"),
+        ("a screen reader on red", ScreenReader(tab, "Red"), "red"),
     ]
     for (name, first, its_switch), (other_name, second, other_switch) in itertools.permutations(strokes, 2):
         # Pause puts a dialog over Mute, so those two aren't tried together.
@@ -70,7 +71,7 @@ def try_every_pair(tab):
 def try_pausing(tab):
     """What was held down in the race, or in the dialog, does nothing more once that has changed."""
     space, enter = Key(tab, " "), Key(tab, "Enter")
-    pause = ScreenReader(tab, PAUSE)
+    pause = ScreenReader(tab, "Pause")
     expect_flips(tab, "Space, then Pause", [space.down, pause.down], ["red", "pause"])
     mouse, finger = Mouse(tab, "dialog button"), Finger(tab, "dialog button")
     expect_flips(tab, "Space let go over Carry on", [space.repeat, mouse.down, space.up], [])
@@ -95,8 +96,8 @@ def try_the_menu(tab):
 
 
 with open_menu() as tab:
-    tab.call("Emulation.setTouchEmulationEnabled", enabled=True, maxTouchPoints=2)
-    tab.resize(390, 700, pixel_ratio=1)
+    tab.add_touch_screen()
+    tab.resize(390, 700)
     try_the_menu(tab)
     tab.click("Race a friend")
     tab.run_until("right of way")

@@ -26,5 +26,5 @@ with open_menu("reading.js") as tab:
             holders.append(holder)
             seen, expected = lettering(tab, "WAY"), FROM_THE_LEFT[holder]
             assert seen == expected, f"on {ledge}, the pennants read {seen}"
-            tab.run("runFrames(1, 100)")
+            tab.run_frames()
         assert [holder for holder, _ in itertools.groupby(holders)] == turns, (ledge, holders)

@@ -6,8 +6,7 @@ import random
 
 from support.chromium import open_menu
 from support.flying import RIVAL, faults, stitches_past
-
-KEYS = {"red": "a", "blue": "l"}
+from support.inputs import KEYS, Key
 
 # With motion reduced, the camera stays far off, and so a phone's pennants are at their largest.
 SCREENS = [
@@ -37,8 +36,8 @@ def watch_race(tab, chance, first_across, screen):
         else:
             presser = holder if past > follows_at else None
         if presser:
-            tab.call("Input.dispatchKeyEvent", type="keyDown", key=KEYS[presser])
-        tab.run(f"runFrames(1, {100 if past < -5 or is_warned else 40})")
+            Key(tab, KEYS[presser]).press()
+        tab.run_frames(ms=100 if past < -5 or is_warned else 40)
     return seen
 
 
@@ -46,9 +45,9 @@ with open_menu("reading.js", "flying.js") as tab:
     tab.click("Race a friend")
     chance, seen = random.Random(12), set()
     for ledge, (width, height, is_still) in enumerate(SCREENS, 1):
-        tab.resize(320, 320, pixel_ratio=1)
+        tab.resize(320, 320)
         tab.run_until(f"{ledge} of 6")
-        tab.resize(width, height, pixel_ratio=1)
+        tab.resize(width, height)
         tab.set_reduced_motion(is_still)
         seen |= watch_race(tab, chance, "red" if ledge % 2 else "blue", (width, height))
 

@@ -3,7 +3,7 @@
 import itertools
 
 from support.chromium import open_menu
-from support.racing import DARE, Race, keys
+from support.race import DARE, Race, keys
 
 # Each race has a moment at which all these gains are shown together.
 RACES = [
@@ -23,7 +23,7 @@ def are_apart(a, b):
 
 for screen, (presses, busiest) in itertools.product([(390, 800), (1100, 380)], RACES):
     with open_menu("reading.js") as tab:
-        tab.resize(*screen, pixel_ratio=1)
+        tab.resize(*screen)
         tab.click("Race a friend")
         race, shown = Race(tab, presses), []
         race.skip_to(0)

@@ -10,7 +10,7 @@ import tempfile
 
 from support.chromium import open_menu
 from support.looking import shade
-from support.racing import DARE, Race, keys
+from support.race import DARE, Race, keys
 
 # Places are in the cloth's own units, and the picture has this many pixels to each.
 DETAIL = 1.5
@@ -39,7 +39,7 @@ TANGLE_DIVE = 13381
 def save_sampler(tab):
     with tempfile.TemporaryDirectory() as folder:
         tab.call("Browser.setDownloadBehavior", behavior="allow", downloadPath=folder)
-        tab.run("document.querySelector('.results button:last-child').click()")
+        tab.click("Save the sampler")
         while tab.wait_for("method", "Page.downloadProgress")["params"]["state"] == "inProgress":
             pass
         return pathlib.Path(folder, "right-of-stitch-12.png").read_bytes()

@@ -8,11 +8,11 @@ AUDIBLE = 0.03
 def play(tab, frames):
     """Returns the times between which these frames can start a sound."""
     start = tab.run("now") + 100
-    tab.run(f"runFrames({frames}, 100)")
+    tab.run_frames(frames)
     return start, start + 100 * frames
 
 
-with open_menu("hearing.js") as tab:
+with open_menu("recorded_speakers.js") as tab:
     tab.click("Race a friend")
     beats = [play(tab, frames) for frames in [6, 7, 7]]
 

@@ -3,14 +3,14 @@
 import contextlib
 
 from support.chromium import open_menu
-from support.hands import BLUE, MUTE, RED, Key, Mouse, is_muted, sides
-from support.racing import Race
+from support.inputs import BLUE, MUTE, RED, Key, Mouse, figures, is_muted, sides
+from support.race import Race
 
 
 @contextlib.contextmanager
 def racing(rival):
     with open_menu() as tab:
-        tab.resize(800, 450, pixel_ratio=1)
+        tab.resize(800, 450)
         tab.click(f"Race {rival}")
         yield tab, Race(tab), Key(tab, " ")
 
@@ -28,8 +28,7 @@ with racing("a friend") as (tab, race, space):
     assert sides(tab) == ["back", "back"], sides(tab)
 
     # A snag would have spilled the fare, and broken the stitch.
-    figures = tab.run("[...document.querySelectorAll('.cab dd')].map(it => it.innerText.trim())")
-    assert figures == ["2.5", "1", "0", "2.4", "1", "0"], figures
+    assert figures(tab) == ["2.5", "1", "0", "2.4", "1", "0"], figures(tab)
 
 with racing("Mr Tack") as (tab, race, space):
     mouse = Mouse(tab, RED)

@@ -1,12 +1,12 @@
 #!/usr/bin/env python3
 """Where the browser won't keep the setting, Mute still works, and no notice covers the buttons."""
 from support.chromium import open_menu
-from support.hands import BLUE, RED, Finger, is_muted, sides
-from support.racing import Race
+from support.inputs import BLUE, RED, Finger, is_muted, sides
+from support.race import Race
 
-with open_menu("hearing.js", "refusing.js") as tab:
-    tab.call("Emulation.setTouchEmulationEnabled", enabled=True)
-    tab.resize(390, 700, pixel_ratio=1)
+with open_menu("recorded_speakers.js", "blocked_storage.js") as tab:
+    tab.add_touch_screen()
+    tab.resize(390, 700)
     tab.click("Race a friend")
     race = Race(tab)
     race.skip_to(200)
@@ -14,9 +14,8 @@ with open_menu("hearing.js", "refusing.js") as tab:
     race.skip_to(300)
     assert is_muted(tab) and not tab.says("couldn't be saved")
 
-    for finger in [Finger(tab, RED), Finger(tab, BLUE)]:
-        finger.down()
-        finger.up()
+    for button in [RED, BLUE]:
+        Finger(tab, button).press()
     assert sides(tab) == ["back", "back"]
 
     race.skip_to(1200)

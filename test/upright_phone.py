@@ -14,7 +14,7 @@ def expect_whole_pennants(tab):
 
 
 with open_menu("reading.js") as tab:
-    tab.call("Emulation.setTouchEmulationEnabled", enabled=True)
+    tab.add_touch_screen()
     tab.resize(390, 800, pixel_ratio=2)
     tab.click("Race Mr Tack")
     tab.run_until("right of way")
@@ -27,4 +27,4 @@ with open_menu("reading.js") as tab:
         assert lettering(tab, "WAY") == expected
         while tab.says("right of way"):
             expect_whole_pennants(tab)
-            tab.run("runFrames(1, 100)")
+            tab.run_frames()

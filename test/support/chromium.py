@@ -46,7 +46,7 @@ class Tab:
         assert "exceptionDetails" not in answer, answer
         return answer["result"].get("value")
 
-    def resize(self, width, height, pixel_ratio):
+    def resize(self, width, height, pixel_ratio=1):
         screen = {"width": width, "height": height, "deviceScaleFactor": pixel_ratio}
         self.call("Emulation.setDeviceMetricsOverride", mobile=False, **screen)
 
@@ -54,17 +54,29 @@ class Tab:
         wish = {"name": "prefers-reduced-motion", "value": "reduce" if is_reduced else "no-preference"}
         self.call("Emulation.setEmulatedMedia", features=[wish])
 
+    def add_touch_screen(self):
+        self.call("Emulation.setTouchEmulationEnabled", enabled=True, maxTouchPoints=2)
+
     def click(self, label):
-        self.run(f"""document.querySelector('[aria-label="{label}"]').click()""", userGesture=True)
+        """Clicks the button whose label begins so. For a real mouse or finger, see inputs.py."""
+        buttons = "[...document.querySelectorAll('button')]"
+        button = f"{buttons}.find(it => (it.ariaLabel ?? it.innerText).startsWith({label!r}))"
+        self.run(f"{button}.click()", userGesture=True)
+
+    def texts(self, selector):
+        return self.run(f"[...document.querySelectorAll({selector!r})].map(it => it.innerText.trim())")
 
     def says(self, words):
         return words in self.run("document.body.innerText")
+
+    def run_frames(self, count=1, ms=100):
+        self.run(f"runFrames({count}, {ms})")
 
     def run_until(self, words, frame_ms=100):
         for _ in range(2000):
             if self.says(words):
                 return
-            self.run(f"runFrames(1, {frame_ms})")
+            self.run_frames(ms=frame_ms)
         raise AssertionError(f"the page never said {words!r}")
 
 
@@ -85,10 +97,10 @@ def open_menu(*helpers, flags=()):
         with subprocess.Popen(command, stdin=subprocess.PIPE, stdout=subprocess.PIPE) as browser:
             tab = Tab(browser)
             tab.call("Page.enable")
-            for name in ["controls.js", *helpers]:
+            for name in ["frames.js", *helpers]:
                 source = pathlib.Path(__file__).with_name(name).read_text()
                 tab.call("Page.addScriptToEvaluateOnNewDocument", source=source)
             tab.call("Page.navigate", url=f"http://127.0.0.1:{server.server_port}/?pattern=12")
             tab.wait_for("method", "Page.loadEventFired")
-            tab.run("runFrames(5, 100)")
+            tab.run_frames(5)
             yield tab

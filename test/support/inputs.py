@@ -1,5 +1,6 @@
-"""Real key strokes, clicks and taps, which go down and come up separately."""
+"""Real key strokes, clicks and taps, and what the page shows of their effect."""
 
+KEYS = {"red": "a", "blue": "l"}
 RED, BLUE = ".red button", ".blue button"
 MUTE, PAUSE = ".corner button", '[aria-label="Pause"]'
 
@@ -11,22 +12,37 @@ def point(tab, selector, across=0.5):
 
 def sides(tab):
     """The side of the cloth that each person's bus is on, from red to blue."""
-    labels = tab.run("[...document.querySelectorAll('.cab button:enabled')].map(it => it.innerText)")
-    return ["front" if "Dive" in label else "back" for label in labels]
+    return ["front" if "Dive" in label else "back" for label in tab.texts(".cab button:enabled")]
+
+
+def figures(tab):
+    """Red's stitch, the fares aboard it and its score, and then blue's."""
+    return tab.texts(".cab dd")
 
 
 def is_muted(tab):
     return tab.run(f"document.querySelector({MUTE!r}).ariaLabel") == "Unmute"
 
 
-class Key:
-    CODES = {" ": ("Space", 32), "Enter": ("Enter", 13), "l": ("KeyL", 76)}
+class Input:
+    """It goes down and comes up separately, so that two can overlap."""
+
+    def press(self):
+        self.down()
+        self.up()
+
+
+class Key(Input):
+    CODES = {
+        " ": ("Space", 32), "Enter": ("Enter", 13), "Escape": ("Escape", 27),
+        "a": ("KeyA", 65), "l": ("KeyL", 76),
+    }
 
     def __init__(self, tab, key, focus=None):
         code, number = self.CODES[key]
         self.tab, self.device, self.focus = tab, code, focus
         self.key = {"key": key, "code": code, "windowsVirtualKeyCode": number}
-        self.text = "\r" if key == "Enter" else key
+        self.text = {"Enter": "\r", "Escape": ""}.get(key, key)
 
     def down(self):
         if self.focus:
@@ -40,7 +56,7 @@ class Key:
         self.tab.call("Input.dispatchKeyEvent", type="keyUp", **self.key)
 
 
-class Mouse:
+class Mouse(Input):
     BITS = {"left": 1, "middle": 4}
     held = 0
 
@@ -59,7 +75,7 @@ class Mouse:
         self.send("mouseReleased")
 
 
-class Finger:
+class Finger(Input):
     held = {}
 
     def __init__(self, tab, selector, across=0.5):
@@ -73,14 +89,14 @@ class Finger:
         self.tab.call("Input.dispatchTouchEvent", type="touchEnd", touchPoints=[Finger.held.pop(self)])
 
 
-class ScreenReader:
+class ScreenReader(Input):
     """It sends a click, with no press before it."""
 
-    def __init__(self, tab, selector):
-        self.tab, self.device, self.selector = tab, "reader", selector
+    def __init__(self, tab, label):
+        self.tab, self.device, self.label = tab, "reader", label
 
     def down(self):
-        self.tab.run(f"document.querySelector({self.selector!r}).click()")
+        self.tab.click(self.label)
 
     def up(self):
         pass

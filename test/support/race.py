@@ -1,12 +1,14 @@
 """Plays a race between friends on the page, with each press in an exact tick."""
 import itertools
 
+from .inputs import KEYS, Key
+
 TICK_MS = 5
 COUNTDOWN = -420
 
 
 def keys(red=(), blue=()):
-    return sorted([(tick, "a") for tick in red] + [(tick, "l") for tick in blue])
+    return sorted([(tick, KEYS["red"]) for tick in red] + [(tick, KEYS["blue"]) for tick in blue])
 
 
 # The race from site/src/rules/tip.tests in which blue ducks at 25.9 and earns 6.
@@ -25,16 +27,16 @@ class Race:
         """Yields each frame's tick once it's drawn, and then makes that tick's presses."""
         ticks = {*range(self.tick, until, every), *dict(self.presses), *also, until}
         for last, tick in itertools.pairwise(sorted(t for t in ticks if self.tick <= t <= until)):
-            self.tab.run(f"runFrames(1, {(tick - last) * TICK_MS})")
+            self.tab.run_frames(ms=(tick - last) * TICK_MS)
             self.tick = tick
             yield tick
             for key in [key for due, key in self.presses if due == tick]:
-                self.tab.call("Input.dispatchKeyEvent", type="keyDown", key=key)
+                Key(self.tab, key).press()
 
     def skip_to(self, tick):
         for _ in self.frames(tick, every=20):
             pass
 
     def peak(self, start, end):
-        """The loudest sound between two ticks. The tab needs hearing.js."""
+        """The loudest sound between two ticks. The tab needs recorded_speakers.js."""
         return self.tab.run(f"peak{self.start_ms + start * TICK_MS, self.start_ms + end * TICK_MS}")
