@@ -2,9 +2,9 @@
 """In a wait after the buses have crossed, each pennant can be read, and is by its own bus."""
 import itertools
 
+from support.canvas import lettering
 from support.chromium import open_menu
 from support.flying import DARK, GOLD, RIVAL, faults, stitches_past
-from support.looking import lettering
 from support.race import Race, keys
 
 # The presses, a tick of the wait, how far past red is, who has right of way, and the unpicking.
@@ -15,7 +15,7 @@ WAITS = [
 
 for screen, wait in itertools.product([(1280, 720), (390, 800)], WAITS):
     presses, tick, past, holder, unpicking = wait
-    with open_menu("reading.js", "flying.js") as tab:
+    with open_menu("pennant_shapes.js") as tab:
         tab.resize(*screen, pixel_ratio=2 if screen[0] < 500 else 1)
         tab.click("Race a friend")
         race = Race(tab, presses)

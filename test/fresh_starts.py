@@ -3,9 +3,9 @@
 does. With motion reduced, the camera is in place from the first frame."""
 import random
 
+from support.canvas import picture, wisps, words_in_the_air
 from support.chromium import open_menu
 from support.inputs import Key
-from support.restarting import words
 
 chance, pictures, faults = random.Random(12), [], []
 
@@ -21,17 +21,17 @@ def begin(tab, story, *labels):
     for label in labels:
         tab.click(label)
     tab.run_frames(ms=20)
-    if (words(tab), tab.run("wisps")) != (["3"], 0):
-        faults.append(f"{story}, {labels} shows {words(tab)} and {tab.run('wisps')} wisps")
+    if (words_in_the_air(tab), wisps(tab)) != (["3"], 0):
+        faults.append(f"{story}, {labels} shows {words_in_the_air(tab)} and {wisps(tab)} wisps")
 
     # The menu's race has a new layout each time.
     elif not tab.says("Choose your rival"):
-        pictures.append(tab.run("document.querySelector('canvas').toDataURL()"))
+        pictures.append(picture(tab))
         if pictures[-1] != pictures[0]:
             faults.append(f"{story}, {labels} shows another picture")
 
 
-with open_menu("reading.js", "fluffing.js") as tab:
+with open_menu() as tab:
     tab.resize(480, 320)
     tab.set_reduced_motion(True)
     begin(tab, "at first", "Race a friend")

@@ -2,8 +2,8 @@
 """Each pennant shows its own words, in every frame until the buses meet."""
 import itertools
 
+from support.canvas import lettering
 from support.chromium import open_menu
-from support.looking import lettering
 
 GOLD = ("RIGHT OF WAY", "dark", "gold")
 DARK = ("GIVE WAY!", "pale", "dark")
@@ -11,7 +11,7 @@ DARK = ("GIVE WAY!", "pale", "dark")
 # The pennants when each bus has right of way. Red's is the left one.
 FROM_THE_LEFT = {"Red": [GOLD, DARK], "Blue": [DARK, GOLD]}
 
-with open_menu("reading.js") as tab:
+with open_menu() as tab:
     tab.resize(900, 400, pixel_ratio=2)
     tab.click("Race a friend")
 

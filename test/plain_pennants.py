@@ -41,7 +41,7 @@ def watch_race(tab, chance, first_across, screen):
     return seen
 
 
-with open_menu("reading.js", "flying.js") as tab:
+with open_menu("pennant_shapes.js") as tab:
     tab.click("Race a friend")
     chance, seen = random.Random(12), set()
     for ledge, (width, height, is_still) in enumerate(SCREENS, 1):

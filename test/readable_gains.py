@@ -2,6 +2,7 @@
 """Each gain is on the screen, large enough to read and clear of all other words, in every frame."""
 import itertools
 
+from support.canvas import word_boxes
 from support.chromium import open_menu
 from support.race import DARE, Race, keys
 
@@ -22,13 +23,13 @@ def are_apart(a, b):
 
 
 for screen, (presses, busiest) in itertools.product([(390, 800), (1100, 380)], RACES):
-    with open_menu("reading.js") as tab:
+    with open_menu() as tab:
         tab.resize(*screen)
         tab.click("Race a friend")
         race, shown = Race(tab, presses), []
         race.skip_to(0)
         for tick in race.frames(2000, every=20):
-            lines = tab.run("measure()")
+            lines = word_boxes(tab)
             gains = [line for line in lines if "+" in line["words"]]
             shown.append(sorted(gain["words"] for gain in gains))
             for gain in gains:

@@ -1,13 +1,13 @@
 #!/usr/bin/env python3
 """On the page, a rethreading is marked with one "Rethreaded!" and a sound."""
+from support.canvas import lettering
 from support.chromium import open_menu
-from support.looking import lettering
 from support.race import Race
 
 # Nobody presses, so blue is unpicked in tick 1003.
 RETHREADING = 1203
 
-with open_menu("reading.js", "recorded_speakers.js") as tab:
+with open_menu("recorded_speakers.js") as tab:
     tab.resize(812, 300, pixel_ratio=2)
     tab.click("Race a friend")
     race = Race(tab)

@@ -8,8 +8,8 @@ import itertools
 import pathlib
 import tempfile
 
+from support.canvas import shade
 from support.chromium import open_menu
-from support.looking import shade
 from support.race import DARE, Race, keys
 
 # Places are in the cloth's own units, and the picture has this many pixels to each.

@@ -1,14 +1,14 @@
 #!/usr/bin/env python3
 """On the page, a squeeze is marked with one "Squeezed by!" and a sound, and costs no fares."""
+from support.canvas import lettering
 from support.chromium import open_menu
-from support.looking import lettering
 from support.race import TICK_MS, Race, keys
 
 # The ticks and keys of the faultless driver and the laggard, from site/src/rules/squeezing.tests.
 PRESSES = keys(red=[101, 329, 668, 896, 1600, 1845], blue=[453, 1490, 1814, 2058])
 SQUEEZE, FINISH = 1206, 2159
 
-with open_menu("reading.js", "recorded_speakers.js") as tab:
+with open_menu("recorded_speakers.js") as tab:
     tab.click("Race a friend")
     tab.run_until("The Tangle")
     tab.run_until("Red delivers")

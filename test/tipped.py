@@ -1,10 +1,10 @@
 #!/usr/bin/env python3
 """On the page, each band shows its figure, and a tip is marked with one "Phew! +6" and a sound."""
+from support.canvas import lettering
 from support.chromium import open_menu
-from support.looking import lettering
 from support.race import DARE, LATE_DUCK, Race
 
-with open_menu("reading.js", "recorded_speakers.js") as tab:
+with open_menu("recorded_speakers.js") as tab:
     tab.resize(812, 300, pixel_ratio=2)
     tab.click("Race a friend")
     race = Race(tab, DARE)

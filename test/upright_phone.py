@@ -1,11 +1,11 @@
 #!/usr/bin/env python3
 """On an upright phone, both pennants can be read from the start of each race."""
+from support.canvas import lettering, word_boxes
 from support.chromium import open_menu
-from support.looking import lettering
 
 
 def expect_whole_pennants(tab):
-    for line in [line for line in tab.run("measure()") if "WAY" in line["words"]]:
+    for line in [line for line in word_boxes(tab) if "WAY" in line["words"]]:
         assert line["size"] >= 10 and line["isInView"], line
 
         # The tails reach 4.8 times the letters' size from the middle of the words.
@@ -13,7 +13,7 @@ def expect_whole_pennants(tab):
         assert tail < middle < 390 - tail, line
 
 
-with open_menu("reading.js") as tab:
+with open_menu() as tab:
     tab.add_touch_screen()
     tab.resize(390, 800, pixel_ratio=2)
     tab.click("Race Mr Tack")

@@ -3,15 +3,16 @@
 
 A page test can't wipe a canvas, so this drives the built site in Chromium, a frame at a time.
 """
+from support.canvas import picture
 from support.chromium import open_menu
 
 
 def expect_picture_back(tab, moment):
     tab.run_frames(2, ms=0)
-    before = tab.run("picture()")
+    before = picture(tab)
     assert tab.run("wipe().then(picture)") != before, f"there was no picture of {moment}"
     tab.run_frames(2, ms=0)
-    assert tab.run("picture()") == before, f"the picture of {moment} didn't come back"
+    assert picture(tab) == before, f"the picture of {moment} didn't come back"
 
 
 with open_menu("graphics_reset.js") as tab:

@@ -97,7 +97,7 @@ def open_menu(*helpers, flags=()):
         with subprocess.Popen(command, stdin=subprocess.PIPE, stdout=subprocess.PIPE) as browser:
             tab = Tab(browser)
             tab.call("Page.enable")
-            for name in ["frames.js", *helpers]:
+            for name in ["frames.js", "canvas.js", *helpers]:
                 source = pathlib.Path(__file__).with_name(name).read_text()
                 tab.call("Page.addScriptToEvaluateOnNewDocument", source=source)
             tab.call("Page.navigate", url=f"http://127.0.0.1:{server.server_port}/?pattern=12")

@@ -1,4 +1,4 @@
-"""Says what's wrong with the pennants in a frame. The tab needs reading.js and flying.js."""
+"""Says what's wrong with the pennants in a frame. The tab needs pennant_shapes.js."""
 import itertools
 import math
 

@@ -17,5 +17,3 @@ async function wipe() {
   isLost = false;
   tell("contextrestored");
 }
-
-const picture = () => document.querySelector("canvas").toDataURL();

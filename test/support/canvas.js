@@ -1,19 +1,28 @@
-// Reads the words in the latest frame, and the colours that they ended up in.
-let written = [];
-const { clearRect, fillText } = CanvasRenderingContext2D.prototype;
+// Watches what the page draws, and reads back the latest frame. canvas.py is the way in.
 
-CanvasRenderingContext2D.prototype.clearRect = function (...box) {
-  written = [];
-  clearRect.apply(this, box);
-};
+// Has `note` told of each call to this method of the page's own canvas.
+function afterEach(method, note) {
+  const original = CanvasRenderingContext2D.prototype[method];
+  CanvasRenderingContext2D.prototype[method] = function (...given) {
+    original.apply(this, given);
+    if (this.canvas.isConnected) note(this, ...given);
+  };
+}
 
-CanvasRenderingContext2D.prototype.fillText = function (...line) {
-  written.push({ line, font: this.font, textAlign: this.textAlign, transform: this.getTransform() });
-  fillText.apply(this, line);
-};
+let written = [], wisps = 0;
+afterEach("clearRect", () => [written, wisps] = [[], 0]);
+afterEach("fillText", (pen, ...line) => {
+  written.push({ line, font: pen.font, textAlign: pen.textAlign, transform: pen.getTransform() });
+});
+
+// Fluff and ripples are the only backward arcs and the only ellipses.
+afterEach("arc", (pen, x, y, radius, from, to, isBackward) => wisps += isBackward ? 1 : 0);
+afterEach("ellipse", () => wisps += 1);
+
+const picture = () => document.querySelector("canvas").toDataURL();
 
 // The line is written again as a stencil, which picks its letters out of the finished picture.
-function inspect({ line, font, textAlign, transform }) {
+function lineColours({ line, font, textAlign, transform }) {
   const canvas = document.querySelector("canvas"), { width, height } = canvas;
   const stencil = new OffscreenCanvas(width, height).getContext("2d");
   Object.assign(stencil, { font, textAlign }).setTransform(transform);
@@ -31,10 +40,10 @@ function inspect({ line, font, textAlign, transform }) {
   return { words: line[0], x, letters: colour(letters), ground: colour(beside) };
 }
 
-const read = pattern => written.filter(({ line }) => pattern.test(line[0])).map(inspect);
+const colours = pattern => written.filter(({ line }) => pattern.test(line[0])).map(lineColours);
 
 // Each line's size, and the box that its letters fill, in the page's pixels.
-const measure = () => written.map(({ line: [words, x, y, widest], font, textAlign, transform }) => {
+const boxes = () => written.map(({ line: [words, x, y, widest], font, textAlign, transform }) => {
   const pen = Object.assign(new OffscreenCanvas(1, 1).getContext("2d"), { font, textAlign });
   const ink = pen.measureText(words), squeeze = Math.min((widest ?? Infinity) / ink.width, 1);
   const canvas = document.querySelector("canvas");

@@ -1,13 +1,5 @@
-// Finds the buses, the pennants and the crown in the latest frame. It goes after reading.js.
+// Finds the buses, the pennants and the crown in the latest frame.
 let drawn = null, outline = [], cloth = null, onRoad = null;
-
-function afterEach(name, note) {
-  const original = CanvasRenderingContext2D.prototype[name];
-  CanvasRenderingContext2D.prototype[name] = function (...given) {
-    original.apply(this, given);
-    if (this.canvas.isConnected) note(this, ...given);
-  };
-}
 
 const density = pen => pen.canvas.width / pen.canvas.clientWidth;
 
@@ -47,7 +39,7 @@ afterEach("fill", pen => {
 
 afterEach("fillText", (pen, words) => {
   if (!/WAY/.test(words)) return;
-  const line = measure().at(-1);
+  const line = boxes().at(-1);
   drawn.pennants.push({ ...line, cloth, asWritten: pixels(pen, line) });
 });
 
