@@ -1,4 +1,5 @@
 """Drives the built site in Chromium, a frame at a time, for what a page test can't do or see."""
+import concurrent.futures
 import contextlib
 import functools
 import http.server
@@ -104,3 +105,10 @@ def open_menu(*helpers, flags=()):
             tab.wait_for("method", "Page.loadEventFired")
             tab.run_frames(5)
             yield tab
+
+
+def side_by_side(*checks):
+    """Runs slow checks at the same time. Each opens its own browser."""
+    with concurrent.futures.ThreadPoolExecutor() as pool:
+        for running in [pool.submit(check) for check in checks]:
+            running.result()
