@@ -3,6 +3,7 @@
 from support.canvas import lettering
 from support.chromium import open_menu
 from support.race import Race
+from support.speakers import AUDIBLE
 
 # Nobody presses, so blue is unpicked in tick 1003.
 RETHREADING = 1203
@@ -18,4 +19,4 @@ with open_menu("recorded_speakers.js") as tab:
         assert lines == [("Rethreaded!", "blue", "pale")], (tick, lines)
 
     assert race.peak(RETHREADING - 4, RETHREADING) == 0, "something else can be heard"
-    assert race.peak(RETHREADING, RETHREADING + 10) > 0.03, "the rethreading can't be heard"
+    assert race.peak(RETHREADING, RETHREADING + 10) > AUDIBLE, "the rethreading can't be heard"

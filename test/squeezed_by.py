@@ -3,6 +3,7 @@
 from support.canvas import lettering
 from support.chromium import open_menu
 from support.race import TICK_MS, Race, keys
+from support.speakers import AUDIBLE
 
 # The ticks and keys of the faultless driver and the laggard, from site/src/rules/squeezing.tests.
 PRESSES = keys(red=[101, 329, 668, 896, 1600, 1845], blue=[453, 1490, 1814, 2058])
@@ -29,4 +30,4 @@ with open_menu("recorded_speakers.js") as tab:
         assert len(lines) == (1 if SQUEEZE <= tick < SQUEEZE + 220 else 0), (tick, lines)
 
     assert race.peak(SQUEEZE - 4, SQUEEZE) == 0, "something else can be heard"
-    assert race.peak(SQUEEZE, SQUEEZE + 20) > 0.03, "the squeeze can't be heard"
+    assert race.peak(SQUEEZE, SQUEEZE + 20) > AUDIBLE, "the squeeze can't be heard"

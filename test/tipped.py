@@ -3,6 +3,7 @@
 from support.canvas import lettering
 from support.chromium import open_menu
 from support.race import DARE, LATE_DUCK, Race
+from support.speakers import AUDIBLE
 
 with open_menu("recorded_speakers.js") as tab:
     tab.resize(812, 300, pixel_ratio=2)
@@ -24,4 +25,4 @@ with open_menu("recorded_speakers.js") as tab:
     assert tab.says("Red delivers 12 fares, and Blue 16.")
 
     # The tip's bell rings on after the dive and red's gold fares have fallen silent.
-    assert race.peak(LATE_DUCK + 114, LATE_DUCK + 120) > 0.03, "the tip's bell can't be heard"
+    assert race.peak(LATE_DUCK + 114, LATE_DUCK + 120) > AUDIBLE, "the tip's bell can't be heard"

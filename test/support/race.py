@@ -2,6 +2,7 @@
 import itertools
 
 from .inputs import KEYS, Key
+from .speakers import peak
 
 TICK_MS = 5
 COUNTDOWN = -420
@@ -38,5 +39,5 @@ class Race:
             pass
 
     def peak(self, start, end):
-        """The loudest sound between two ticks. The tab needs recorded_speakers.js."""
-        return self.tab.run(f"peak{self.start_ms + start * TICK_MS, self.start_ms + end * TICK_MS}")
+        """The loudest sound between two ticks."""
+        return peak(self.tab, self.start_ms + start * TICK_MS, self.start_ms + end * TICK_MS)

@@ -1,14 +1,28 @@
 #!/usr/bin/env python3
 """Each key stroke, click or tap acts once, on what it was meant for, whatever else is held down."""
+import contextlib
 import itertools
 import time
 
 from support.chromium import open_menu
 from support.inputs import (
-    BLUE, MUTE, PAUSE, RED, Finger, Key, Mouse, ScreenReader, is_muted, sides,
+    BLUE, MUTE, PAUSE, RED, Finger, Key, Mouse, ScreenReader, figures, is_muted, sides,
 )
+from support.race import Race
 
-faults = []
+
+@contextlib.contextmanager
+def racing(rival):
+    with open_menu() as tab:
+        tab.resize(800, 450)
+        tab.click(f"Race {rival}")
+        yield tab, Race(tab)
+
+
+def play(race, *steps):
+    for tick, step in steps:
+        race.skip_to(tick)
+        step()
 
 
 def switches(tab):
@@ -28,8 +42,7 @@ def expect_flips(tab, story, steps, meant_for):
     deadline = time.monotonic() + 2
     while (seen := switches(tab)) != expected and time.monotonic() < deadline:
         time.sleep(0.02)
-    if seen != expected:
-        faults.append(f"{story}: {sorted(seen ^ expected)} went wrong")
+    assert seen == expected, f"{story}: {sorted(seen ^ expected)} went wrong"
 
 
 def carry_on(tab):
@@ -95,13 +108,42 @@ def try_the_menu(tab):
     expect_flips(tab, "Space on Mute in the menu", [space.down, space.repeat, space.up], ["mute"])
 
 
-with open_menu() as tab:
-    tab.add_touch_screen()
-    tab.resize(390, 700)
-    try_the_menu(tab)
-    tab.click("Race a friend")
-    tab.run_until("right of way")
-    try_pausing(tab)
-    try_every_pair(tab)
+def overlapping_presses_each_act_once():
+    with open_menu() as tab:
+        tab.add_touch_screen()
+        tab.resize(390, 700)
+        try_the_menu(tab)
+        tab.click("Race a friend")
+        tab.run_until("right of way")
+        try_pausing(tab)
+        try_every_pair(tab)
 
-assert faults == [], "\n".join(faults)
+
+def letting_go_of_space_does_not_press_a_button_that_the_mouse_is_holding():
+    with racing("a friend") as (tab, race):
+        space, mouse = Key(tab, " "), Mouse(tab, BLUE)
+        play(race, (340, space.down), (344, mouse.down), (356, space.up), (364, mouse.up))
+        race.skip_to(440)
+        assert sides(tab) == ["back", "back"], sides(tab)
+
+        # A snag would have spilled the fare, and broken the stitch.
+        assert figures(tab) == ["2.5", "1", "0", "2.4", "1", "0"], figures(tab)
+
+    with racing("Mr Tack") as (tab, race):
+        space, mouse = Key(tab, " "), Mouse(tab, RED)
+        play(race, (340, mouse.down))
+        assert sides(tab) == ["back"]
+        play(race, (550, space.down))
+        assert sides(tab) == ["front"]
+        play(race, (560, space.up), (570, mouse.up))
+        race.skip_to(580)
+        assert sides(tab) == ["front"]
+
+    with racing("Mr Tack") as (tab, race):
+        space, mouse = Key(tab, " "), Mouse(tab, MUTE)
+        play(race, (20, mouse.down), (30, space.down), (40, space.up), (50, mouse.up))
+        assert sides(tab) == ["back"] and is_muted(tab)
+
+
+overlapping_presses_each_act_once()
+letting_go_of_space_does_not_press_a_button_that_the_mouse_is_holding()
