@@ -145,5 +145,24 @@ def letting_go_of_space_does_not_press_a_button_that_the_mouse_is_holding():
         assert sides(tab) == ["back"] and is_muted(tab)
 
 
+def what_is_not_a_press_does_not_make_a_bus_dive():
+    with racing("Mr Tack") as (tab, race):
+        tab.add_touch_screen()
+        race.skip_to(100)
+        for name, stroke in [
+            ("a click on Mr Tack", Mouse(tab, BLUE)),
+            ("a tap on Mr Tack", Finger(tab, BLUE)),
+            ("a right click on the cloth", Mouse(tab, "canvas", button="right")),
+            ("a right click on your button", Mouse(tab, RED, button="right")),
+            ("A with Alt", Key(tab, "a", modifier="Alt")),
+            ("A with Meta", Key(tab, "a", modifier="Meta")),
+        ]:
+            stroke.press()
+            assert sides(tab) == ["front"], name
+        Mouse(tab, "canvas", across=0.75).press()
+        assert sides(tab) == ["back"]
+
+
 overlapping_presses_each_act_once()
 letting_go_of_space_does_not_press_a_button_that_the_mouse_is_holding()
+what_is_not_a_press_does_not_make_a_bus_dive()

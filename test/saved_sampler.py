@@ -1,5 +1,5 @@
 #!/usr/bin/env python3
-"""The file that Save the sampler gives is a picture of the whole sampler.
+"""The file that Save the sampler gives is a picture of the whole sampler, even after a failure.
 
 A page test can't decode a PNG, so this has Chromium save the file and then open it.
 """
@@ -34,6 +34,17 @@ LETTERS = {
 
 # In this tick from the first "Go!", red is 30 stitches along The Tangle.
 TANGLE_DIVE = 13381
+
+NO_PICTURE = "The browser couldn't make the picture."
+
+
+def fail_to_save_sampler(tab):
+    """For one click, a canvas gives no picture when it's asked for one."""
+    tab.run("""
+      const canvases = HTMLCanvasElement.prototype, { toBlob } = canvases;
+      canvases.toBlob = give => { canvases.toBlob = toBlob; give(null); }""")
+    tab.click("Save the sampler")
+    tab.run_until(NO_PICTURE)
 
 
 def save_sampler(tab):
@@ -102,7 +113,9 @@ with open_menu() as tab:
     tab.click("Race a friend")
     Race(tab, DARE + keys(red=[TANGLE_DIVE])).skip_to(TANGLE_DIVE + 1)
     tab.run_until("Save the sampler")
+    fail_to_save_sampler(tab)
     picture = Picture(tab, save_sampler(tab))
+    assert not tab.says(NO_PICTURE)
     expect(picture.size, [WIDTH * DETAIL, HEIGHT * DETAIL], "the size")
 
     words = [(5, 405, 132, 10.5, "red"), (2, 688, 140, 8, "gold"), (6, 1003, 132, 10.5, "blue")]

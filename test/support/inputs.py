@@ -37,11 +37,13 @@ class Key(Input):
         " ": ("Space", 32), "Enter": ("Enter", 13), "Escape": ("Escape", 27),
         "a": ("KeyA", 65), "l": ("KeyL", 76),
     }
+    MODIFIERS = {None: 0, "Alt": 1, "Meta": 4}
 
-    def __init__(self, tab, key, focus=None):
+    def __init__(self, tab, key, focus=None, modifier=None):
         code, number = self.CODES[key]
         self.tab, self.device, self.focus = tab, code, focus
         self.key = {"key": key, "code": code, "windowsVirtualKeyCode": number}
+        self.key["modifiers"] = self.MODIFIERS[modifier]
         self.text = {"Enter": "\r", "Escape": ""}.get(key, key)
 
     def down(self):
@@ -57,7 +59,7 @@ class Key(Input):
 
 
 class Mouse(Input):
-    BITS = {"left": 1, "middle": 4}
+    BITS = {"left": 1, "right": 2, "middle": 4}
     held = 0
 
     def __init__(self, tab, selector, across=0.5, button="left"):
