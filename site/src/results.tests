@@ -1,29 +1,140 @@
-import test_tabs { BrowserTab, becomes_true, css, wait }
+import test_tabs { BrowserTab, becomes_true, css, role, wait }
 import ./art/camera
 import ./art/layout { hairpin, on_road }
 import ./art/point { Point }
-import ./playing { Shade, colour_on_cloth, figures, open_game, seen_at, shade }
+import ./playing { Shade, buttons, colour_on_cloth, figures, open_game, seen_at, shade }
 import ./rules/course { Leg }
 
 with test_tabs
 
-// Reads back the figure that's cross-stitched around a point, a row at a time.
-fn figure_at(tab: BrowserTab, centre: Point, size: F64, thread: Shade) -> Text {
-  List
-    .filled_by(7, row => {
-      List
-        .filled_by(5, column => {
-          at = centre.moved(F64(column - 2) * size, F64(row - 3) * size)
-          if shade(colour_on_cloth(tab, camera.whole_sampler, at)) == thread { "#" } else { "." }
-        })
-        .join("")
-    })
-    .join(" ")
+fn seen_in_sampler(tab: BrowserTab, at: Point) -> Shade {
+  shade(colour_on_cloth(tab, camera.whole_sampler, at))
 }
 
-const one = "..#.. .##.. ..#.. ..#.. ..#.. ..#.. .###."
-const three = ".###. #...# ....# ..##. ....# #...# .###."
-const nine = ".###. #...# #...# .#### ....# ....# .###."
+// Reads back a line of so many letters in cross stitch, which is centred on a point.
+fn words_at(tab: BrowserTab, count: Int, centre: Point, size: F64, thread: Shade) -> Text {
+  var words = ""
+  for index in 0..count {
+    var crosses = ""
+    for row in -3..=3 {
+      for column in -2..=2 {
+        at = centre.moved(F64(6 * index - 3 * (count - 1) + column) * size, F64(row) * size)
+        crosses.add(if seen_in_sampler(tab, at) == thread { "#" } else { "." })
+      }
+
+      crosses.add(" ")
+    }
+
+    words.add(letter(crosses.trim()))
+  }
+
+  words
+}
+
+table letter(crosses: Str) -> Str {
+  ".###. #...# #...# ##### #...# #...# #...#" => "A"
+  "####. #...# #...# ####. #...# #...# ####." => "B"
+  ".###. #...# #.... #.... #.... #...# .###." => "C"
+  "####. #...# #...# #...# #...# #...# ####." => "D"
+  "##### #.... #.... ####. #.... #.... #####" => "E"
+  "#...# #..#. #.#.. ##... #.#.. #..#. #...#" => "K"
+  "#.... #.... #.... #.... #.... #.... #####" => "L"
+  "#...# ##.## #.#.# #.#.# #...# #...# #...#" => "M"
+  "####. #...# #...# ####. #.#.. #..#. #...#" => "R"
+  ".#### #.... #.... .###. ....# ....# ####." => "S"
+  "##### ..#.. ..#.. ..#.. ..#.. ..#.. ..#.." => "T"
+  "#...# #...# #...# #...# #...# #...# .###." => "U"
+  "..#.. .##.. ..#.. ..#.. ..#.. ..#.. .###." => "1"
+  ".###. #...# ....# ...#. ..#.. .#... #####" => "2"
+  ".###. #...# ....# ..##. ....# #...# .###." => "3"
+  "...#. ..##. .#.#. #..#. ##### ...#. ...#." => "4"
+  ".###. #...# #...# .#### ....# ....# .###." => "9"
+  "..... ..... ..... ..... ..... ..... ....." => " "
+  else                                        => "?"
+}
+
+fn names_at_foot(tab: BrowserTab, blue_letters: Int) -> List<Text> {
+  [
+    words_at(tab, 7, Point(310.0, 1790.0), 6.5, :red),
+    words_at(tab, blue_letters, Point(1130.0, 1790.0), 6.5, :blue),
+  ]
+}
+
+// Red's total and blue's, each with a star if it's under a crown.
+fn totals_at_foot(tab: BrowserTab) -> List<Text> {
+  [(610.0, Shade.red), (830.0, Shade.blue)].map(((x, thread)) => {
+    crown = if seen_in_sampler(tab, Point(x, 1744.0)) == :gold { "*" } else { "" }
+    words_at(tab, 2, Point(x, 1790.0), 9.0, thread) + crown
+  })
+}
+
+// A small picture is quicker to draw, and a large one can be read.
+fn play_out(tab: BrowserTab) {
+  tab.resize(480, 320)
+  while not tab.is_visible("Race again") { wait(2s) }
+  tab.resize(2200, 2030)
+  wait(300ms)
+}
+
+// The countdown takes 2.1 seconds, and a tick 5 milliseconds.
+fn open_game_at(tick: Int) -> BrowserTab {
+  tab = open_game()
+  wait(2100ms + 5ms * tick)
+  tab
+}
+
+// This is the README's first match.
+test "when nobody presses, blue wins by one fare, and a link opens the same pattern" {
+  set_time_limit(5m)
+  tab = open_game()
+  play_out(tab)
+  expect tab.texts(css("tbody tr")) == [
+    "Goat Meadow 8 3 (unpicked)",
+    "Granny Knot Bend 1 (unpicked) 11",
+    "The Pocket 6 3 (unpicked)",
+    "Running Scree 1 (unpicked) 4",
+    "The Tangle 8 0 (unpicked)",
+    "Needle's Eye 0 (unpicked) 4",
+  ]
+  expect tab.texts(css("h2")) == ["Blue wins, 25 to 24"]
+  expect tab.texts(css(".choices + p")) == ["This was pattern 12."]
+  expect tab.attribute("pattern 12", "href") == "?pattern=12"
+  expect tab.attribute("pattern 12", "target") == "_blank"
+}
+
+test "a bus that finishes on the back comes up, and a tied match has no crown" {
+  set_time_limit(5m)
+  tab = open_game_at(1640)
+  tab.press("l")
+  while not tab.has_text(role(:status), "delivers") { wait(100ms) }
+  wait(300ms)
+  expect tab.texts(role(:status)) == ["Red delivers 8 fares, and Blue 2."]
+  expect buttons(tab)[1] == "Blue Pop up L"
+  expect [-1200, 1200].map(place => seen_at(tab, place, 15.0)) == [:blue, :blue]
+
+  play_out(tab)
+  expect tab.texts(css("h2")) == ["A tie, at 24 each"] and totals_at_foot(tab) == ["24", "24"]
+}
+
+test "a tied ledge's hairpin is gold, and the sampler's foot crowns the winner and names the buses" {
+  set_time_limit(5m)
+  tab = open_game_at(1020)
+  tab.press("a")
+  play_out(tab)
+  expect tab.texts(css("tbody tr"))[0] == "Goat Meadow 4 4 (unpicked)"
+  expect seen_in_sampler(tab, hairpin(:meadow)[10]) == :gold
+  expect tab.texts(css("h2")) == ["Red wins, 23 to 21"] and totals_at_foot(tab) == ["23*", "21"]
+  expect names_at_foot(tab, 8) == ["RED BUS", "BLUE BUS"]
+}
+
+test "the verdict, the scorecard and the sampler's foot name a computer driver" {
+  set_time_limit(5m)
+  tab = open_game(rival: "Mr Tack")
+  play_out(tab)
+  expect tab.texts(css("h2")) == ["Mr Tack wins, 90 to 33"]
+  expect tab.texts(css("thead th")) == ["Ledge", "You", "Mr Tack"]
+  expect names_at_foot(tab, 7) == ["RED BUS", "MR TACK"]
+}
 
 // The tenths of a second between presses, with which both dodge the first ledge's rockfalls, and
 // blue ducks just in time to earn 6.
@@ -61,16 +172,11 @@ test "a whole match ends in a sampler and a scorecard, and then another can begi
     "Needle's Eye 0 (unpicked) 4",
   ]
   expect tab.texts(css("h2")) == ["Blue wins, 31 to 29"]
-  bends =
-    Leg.all[..5].map(leg => shade(colour_on_cloth(tab, camera.whole_sampler, hairpin(leg)[10])))
+  bends = Leg.all[..5].map(leg => seen_in_sampler(tab, hairpin(leg)[10]))
   expect bends == [:blue, :red, :blue, :blue, :red]
-  expect figure_at(tab, on_road(:pocket, 56_000).moved(0.0, -80.0), 5.2, :red) == three
-  expect figure_at(tab, on_road(:granny, 0).moved(0.0, -80.0), 5.2, :blue) == one
-
-  // These are the last figures of the two totals, and the winner's crown.
-  expect figure_at(tab, Point(637.0, 1790.0), 9.0, :red) == nine
-  expect figure_at(tab, Point(857.0, 1790.0), 9.0, :blue) == one
-  expect shade(colour_on_cloth(tab, camera.whole_sampler, Point(830.0, 1744.0))) == :gold
+  expect words_at(tab, 1, on_road(:pocket, 56_000).moved(0.0, -80.0), 5.2, :red) == "3"
+  expect words_at(tab, 1, on_road(:granny, 0).moved(0.0, -80.0), 5.2, :blue) == "1"
+  expect totals_at_foot(tab) == ["29", "31*"]
 
   // The browser encodes the picture in real time, so only the test's own limit can bound this wait.
   tab.click("Save the sampler")
