@@ -64,15 +64,3 @@ pub fn Ledge.is_clear(self, place: Int, side: Side) -> Bool {
 pub fn Ledge.leaves_run_up(self, start: Int) -> Bool {
   @obstacles.all(obstacle => obstacle.hazard.blocks != :front or start <= obstacle.at - end_margin)
 }
-
-// From the left or from the right, there's a whole run-up in which to press the button, and the
-// other side of the cloth is then clear until a whole run-up beyond the obstacle.
-pub proof fn every_obstacle_can_be_dodged(ledge: Ledge, obstacle: Obstacle, place: Int) {
-  require ledge.obstacles.has(obstacle)
-  require obstacle.at - reach - run_up <= place <= obstacle.at + reach + run_up
-  claim 0 <= place <= ledge_length
-  claim ledge.is_clear(place, obstacle.hazard.blocks.other())
-  claim if place <= obstacle.at - reach or place >= obstacle.at + reach {
-    ledge.is_clear(place, :front) and ledge.is_clear(place, :back)
-  }
-}

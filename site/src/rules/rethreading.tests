@@ -1,7 +1,9 @@
 // Whole races in pattern 12, in which a bus is unpicked.
+import ./bus { Team }
 import ./contest { delivered }
 import ./course { Leg }
 import ./racing { Race, meadow }
+import ./round { Round }
 import ./squeezing { faultless, laggard }
 
 // The round after each tick from the one in which the bus is unpicked, and how long that lasts.

@@ -1,6 +1,7 @@
 // Whole races in pattern 12, in which the buses meet at an obstacle.
 import ./ledge { Ledge }
 import ./racing { Race }
+import ./round { Round }
 
 // On Needle's Eye, this driver makes no mistake, and reaches the rockfall at 32,500 on the front.
 pub const faultless: List<Int> = [2500, 8500, 18_000, 24_000, 47_000, 53_500]

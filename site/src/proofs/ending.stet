@@ -1,9 +1,9 @@
-// Why a race always ends with both buses home, whatever is pressed. This is proved, and never run.
-import ./bus { Bus, Team, stall_ticks }
-import ./ledge { Ledge, Obstacle, ledge_length }
-import ./promises { after_a_press, after_a_tick }
-import ./round { Round, notice_ticks, rethreading_ticks }
-import ./warnings { handovers_left }
+// A race always ends with both buses home, whatever is pressed.
+import ../rules/bus { Bus, Team, stall_ticks }
+import ../rules/ledge { Ledge, Obstacle, ledge_length }
+import ../rules/round { Round, notice_ticks, rethreading_ticks }
+import ./play { after_a_press, after_a_tick }
+import ./waits { handovers_left }
 
 // There's only so much racing left. Every tick uses some up, and no press adds any.
 pub proof fn a_race_ends(round: Round, team: Team) {

@@ -1,21 +1,7 @@
-// What the game promises its drivers about any tick of any round. These are proved, and never run.
-import ./bus { Bus, Team, bus_length, ticks_a_second }
-import ./driver { Driver }
-import ./ledge { one_stitch }
-import ./passenger { Passenger }
-import ./round { Round }
-
-pub fn after_a_tick(round: Round) -> Round {
-  var next = copy round
-  next.tick()
-  next
-}
-
-pub fn after_a_press(round: Round, team: Team) -> Round {
-  var next = copy round
-  next.press(team)
-  next
-}
+// Who has right of way, and who is unpicked when the buses meet.
+import ../rules/bus { Team, bus_length, ticks_a_second }
+import ../rules/round { Round }
+import ./play { after_a_tick }
 
 fn gets_unpicked(round: Round, team: Team) -> Bool {
   not round.bus(team).is_unpicked and after_a_tick(round).bus(team).is_unpicked
@@ -56,7 +42,7 @@ pub proof fn the_signs_apply_until_the_buses_are_past(round: Round, team: Team) 
     == (round.may_yet_meet() and bus.side == rival.side and is_shorter)
 }
 
-// warnings.stet says how long the warning has lasted by then.
+// waits.stet says how long the warning has lasted by then.
 pub proof fn only_a_touching_bus_that_must_give_way_is_unpicked(round: Round, team: Team) {
   require gets_unpicked(round, team)
   claim round.must_give_way(team) and round.right_of_way() == team.rival()
@@ -86,51 +72,4 @@ pub proof fn a_change_of_hands_gives_notice(round: Round, team: Team) {
   }
 
   claim if round.notice > 0 { not gets_unpicked(round, team) }
-}
-
-// Whatever the computer was about to do, its rival's press is too late to change its mind.
-pub proof fn no_driver_answers_a_press_at_once(
-  driver: Driver,
-  round: Round,
-  team: Team,
-  seed: Int,
-) {
-  claim driver.presses(after_a_press(round, team.rival()), team, seed)
-    == driver.presses(round, team, seed)
-}
-
-pub proof fn nobody_boards_on_the_back(round: Round, team: Team) {
-  require round.bus(team).side == :back
-  claim after_a_tick(round).bus(team).fares <= round.bus(team).fares
-}
-
-// What a passenger would pay this bus, if it's on the front and within a stitch of them.
-spec fn offer(passenger: Passenger, bus: Bus) -> Int {
-  if bus.side == :back or (passenger.at - bus.place()).abs() > one_stitch { return 0 }
-  match passenger.waits_for {
-    some(team) => if team == bus.team { 1 } else { 0 }
-    none => 2
-  }
-}
-
-pub proof fn a_bus_gains_only_what_a_passenger_offers(round: Round, team: Team) {
-  spec now = after_a_tick(round).bus(team)
-  spec gain = now.fares - round.bus(team).fares
-
-  require gain > 0
-
-  // A snag in the same tick can spill some of it.
-  claim any passenger in round.waiting {
-    offer(passenger, now) == gain
-      or (offer(passenger, now) > gain and now.stall > round.bus(team).stall)
-  }
-}
-
-spec fn fares_in_play(round: Round) -> Int {
-  round.red.fares + round.blue.fares + round.waiting.sum(passenger => passenger.fare())
-}
-
-// So nobody pays twice, or pays both buses.
-pub proof fn fares_come_only_from_passengers_who_leave_the_queue(round: Round) {
-  claim fares_in_play(after_a_tick(round)) <= fares_in_play(round)
 }

@@ -1,9 +1,7 @@
-// What the game promises about tips. This covers a whole round, whatever is pressed and whenever.
-// It's proved, and never run.
-import ./bus { Team }
-import ./promises { after_a_press, after_a_tick }
-import ./round { Round }
-import ./warnings { Play }
+// Which presses earn a tip, and how much.
+import ../rules/bus { Team }
+import ../rules/round { Round }
+import ./play { Play, after_a_press, after_a_tick }
 
 // These are the README's figures. They aren't taken from tip.stet, which they're here to check.
 table promised_tip(road: Int) -> Int {

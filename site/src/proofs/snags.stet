@@ -1,10 +1,9 @@
-// Why a driver never has to choose between a snag and being unpicked. This covers a whole round,
-// whatever is pressed and whenever. It's proved, and never run.
-import ./bus { Bus, Team, ticks_a_second }
-import ./ledge { Obstacle, ledge_length, one_stitch, reach }
-import ./promises { after_a_tick }
-import ./round { Round }
-import ./warnings { Move, Play }
+// When a bus snags and when it squeezes by, so that a driver never has to choose between a snag and
+// being unpicked.
+import ../rules/bus { Bus, Team, ticks_a_second }
+import ../rules/ledge { Obstacle, ledge_length, one_stitch, reach }
+import ../rules/round { Round }
+import ./play { Move, Play, after_a_tick }
 
 // These are the README's figures. They aren't taken from round.stet, which they're here to check.
 const promised_gap = one_stitch * 72 / 10

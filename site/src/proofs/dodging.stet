@@ -1,9 +1,20 @@
-// ledge.stet proves that there's room to dodge each obstacle. This proves that a bus can use it,
-// for one obstacle after another, and it's never run.
-import ./bus { Bus, Team, top_speed }
-import ./head_start
-import ./ledge { Ledge, ledge_length, reach, run_up }
-import ./round { Round }
+// There's room to dodge each obstacle, and a bus can use it, for one obstacle after another.
+import ../rules/bus { Bus, Team, top_speed }
+import ../rules/head_start
+import ../rules/ledge { Ledge, Obstacle, ledge_length, reach, run_up }
+import ../rules/round { Round }
+
+// From the left or from the right, there's a whole run-up in which to press the button, and the
+// other side of the cloth is then clear until a whole run-up beyond the obstacle.
+pub proof fn every_obstacle_can_be_dodged(ledge: Ledge, obstacle: Obstacle, place: Int) {
+  require ledge.obstacles.has(obstacle)
+  require obstacle.at - reach - run_up <= place <= obstacle.at + reach + run_up
+  claim 0 <= place <= ledge_length
+  claim ledge.is_clear(place, obstacle.hazard.blocks.other())
+  claim if place <= obstacle.at - reach or place >= obstacle.at + reach {
+    ledge.is_clear(place, :front) and ledge.is_clear(place, :back)
+  }
+}
 
 // Whatever the scores, a bus sets off before the run-up to everything that it has to press for.
 pub proof fn no_head_start_eats_into_a_run_up(ledge: Ledge, team: Team, red_lead: Int) {

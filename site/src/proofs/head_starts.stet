@@ -1,10 +1,10 @@
-// What the game promises about head starts, in any match. It's proved, and never run.
-import ./bus { Bus, Team }
-import ./contest { Contest, Seats }
-import ./course { Leg }
-import ./ledge { Ledge }
-import ./promises { after_a_press, after_a_tick }
-import ./round { Round }
+// Who gets a head start in any match, how long it is, and what it leaves alone.
+import ../rules/bus { Bus, Team }
+import ../rules/contest { Contest, Seats }
+import ../rules/course { Leg }
+import ../rules/ledge { Ledge }
+import ../rules/round { Round }
+import ./play { after_a_press, after_a_tick }
 
 // These are the README's figures. They aren't taken from the code that they're here to check.
 spec fn promised(fares_behind: Int) -> Int {

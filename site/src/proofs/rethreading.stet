@@ -1,9 +1,7 @@
-// What the game promises a bus that's unpicked. This covers a whole round, whatever is pressed and
-// whenever. It's proved, and never run.
-import ./bus { Team, bus_length, ticks_a_second }
-import ./promises { after_a_tick }
-import ./round { Round }
-import ./warnings { Move, Play }
+// When an unpicked bus is rethreaded, and what it's spared afterward.
+import ../rules/bus { Team, bus_length, ticks_a_second }
+import ../rules/round { Round }
+import ./play { Move, Play, after_a_tick }
 
 // These are the README's figures. They aren't taken from the code that they're here to check.
 const promised_wait = ticks_a_second

@@ -1,30 +1,15 @@
-// What the game promises about how long a warning lasts, and a wait. These cover a whole round,
-// whatever is pressed and whenever. They're proved, and never run.
-import ./bus { Team, bus_length, ticks_a_second, top_speed }
-import ./ledge { Ledge }
-import ./passenger { Passenger }
-import ./round { Round }
+// How long a warning lasts before an unpicking, and how long a wait nose to nose can last.
+import ../rules/bus { Team, bus_length, ticks_a_second, top_speed }
+import ../rules/round { Round }
+import ./play { Move, Play }
 
 // This is the README's 0.6 seconds. It isn't taken from round.stet, which it's here to check.
 const promised_ticks = ticks_a_second * 6 / 10
 
-pub type Move = tick | press(Team)
-
-// Any round, with any head start, and all that has happened in it so far.
-pub data Play {
-  ledge: Ledge,
-  uphill: Team,
-  waiting: List<Passenger>,
-  red_lead: Int,
-  moves: List<Move>,
-}
-
-pub fn Play.start(self) -> Round { Round(@ledge, @uphill, @waiting, red_lead: @red_lead) }
-
 // A bus is unpicked only after 0.6 seconds of unbroken warning, unless it began that itself, by a
 // press when its rival already had right of way.
 pub proof fn nobody_is_unpicked_unwarned_or_untouched(play: Play, team: Team) {
-  spec keeper = play.timed(team)
+  spec keeper = timed(play, team)
 
   require not keeper.round.bus(team).is_unpicked and keeper.after(:tick).round.bus(team).is_unpicked
 
@@ -34,7 +19,7 @@ pub proof fn nobody_is_unpicked_unwarned_or_untouched(play: Play, team: Team) {
 
 // A bus unpicks its rival only after holding right of way for 0.6 seconds.
 pub proof fn right_of_way_has_stood_before_it_counts(play: Play, team: Team) {
-  spec keeper = play.timed(team)
+  spec keeper = timed(play, team)
 
   require not keeper.round.bus(team).is_unpicked and keeper.after(:tick).round.bus(team).is_unpicked
 
@@ -43,8 +28,8 @@ pub proof fn right_of_way_has_stood_before_it_counts(play: Play, team: Team) {
 
 // Only a change in right of way starts a wait's 0.6 seconds again, and it never lasts over 1.8.
 pub proof fn a_wait_nose_to_nose_is_short(play: Play, team: Team) {
-  claim play.timed(team).stood_unchanged_for <= promised_ticks
-  claim play.timed(team).stood_for <= 3 * promised_ticks
+  claim timed(play, team).stood_unchanged_for <= promised_ticks
+  claim timed(play, team).stood_for <= 3 * promised_ticks
 }
 
 // No stitch grows during a wait, and a press ends one. So right of way can go from the climbing bus
@@ -107,12 +92,12 @@ fn are_touching(round: Round) -> Bool {
     and (round.red.place() - round.blue.place()).abs() < bus_length
 }
 
-fn Play.timed(self, team: Team) -> Timekeeper {
+fn timed(play: Play, team: Team) -> Timekeeper {
   claim result.team == team and warning_is_on_time(result) and wait_is_on_time(result)
   claim handover_is_on_time(result)
 
-  var keeper = Timekeeper { round: @start(), team }
-  for move in @moves {
+  var keeper = Timekeeper { round: play.start(), team }
+  for move in play.moves {
     // These hold at the start of a round, and no tick or press can upset them.
     invariant keeper.team == team and warning_is_on_time(keeper) and wait_is_on_time(keeper)
     invariant handover_is_on_time(keeper)
