@@ -5,11 +5,7 @@ import ../rules/course { Leg }
 import ../rules/ledge { Ledge }
 import ../rules/round { Round }
 import ./play { after_a_press, after_a_tick }
-
-// These are the README's figures. They aren't taken from the code that they're here to check.
-spec fn promised(fares_behind: Int) -> Int {
-  if fares_behind < 4 { 0 } else if fares_behind >= 16 { 4000 } else { fares_behind / 4 * 1000 }
-}
+import ./promised
 
 // A bus touches a rockfall from 2.2 stitches away, and needs 2.8 of clear road before that.
 spec fn is_too_near_a_rockfall(ledge: Ledge, start: Int) -> Bool {
@@ -25,7 +21,7 @@ fn a_tick_later(contest: Contest) -> Contest {
 pub proof fn a_head_start_is_as_promised_unless_a_rockfall_is_near(contest: Contest, team: Team) {
   spec next = a_tick_later(contest)
   spec (ledge, start) = (next.round().ledge, next.round().bus(team).travelled)
-  spec due = promised(contest.score(team.rival()) - contest.score(team))
+  spec due = promised.head_start(contest.score(team.rival()) - contest.score(team))
 
   require next.index != contest.index
 

@@ -1,7 +1,8 @@
 // Who has right of way, and who is unpicked when the buses meet.
-import ../rules/bus { Team, bus_length, ticks_a_second }
+import ../rules/bus { Team, bus_length }
 import ../rules/round { Round }
 import ./play { after_a_tick }
+import ./promised
 
 fn gets_unpicked(round: Round, team: Team) -> Bool {
   not round.bus(team).is_unpicked and after_a_tick(round).bus(team).is_unpicked
@@ -63,10 +64,10 @@ pub proof fn right_of_way_never_slips_away(round: Round, holder: Team) {
   claim after_a_tick(round).right_of_way() == holder
 }
 
-// If right of way changes hands with no press, over half a second passes before anyone is unpicked.
+// If right of way changes hands with no press, 0.6 seconds pass before anyone is unpicked.
 pub proof fn a_change_of_hands_gives_notice(round: Round, team: Team) {
   claim if after_a_tick(round).right_of_way() != round.right_of_way() {
-    2 * after_a_tick(round).notice > ticks_a_second
+    after_a_tick(round).notice >= promised.notice_ticks
   } else {
     after_a_tick(round).notice >= round.notice - 1
   }

@@ -1,11 +1,8 @@
 // When an unpicked bus is rethreaded, and what it's spared afterward.
-import ../rules/bus { Team, bus_length, ticks_a_second }
+import ../rules/bus { Team, bus_length }
 import ../rules/round { Round }
 import ./play { Move, Play, after_a_tick }
-
-// These are the README's figures. They aren't taken from the code that they're here to check.
-const promised_wait = ticks_a_second
-const promised_grace = ticks_a_second * 6 / 10
+import ./promised
 
 pub proof fn a_bus_is_rethreaded_as_soon_as_it_may_be(play: Play, team: Team) {
   spec mender = follow(play, team)
@@ -15,7 +12,7 @@ pub proof fn a_bus_is_rethreaded_as_soon_as_it_may_be(play: Play, team: Team) {
   require was.is_unpicked
 
   claim now.is_racing()
-    == (mender.out_for + 1 >= promised_wait and is_out_of_the_way(next, team.rival()))
+    == (mender.out_for + 1 >= promised.rethreading_ticks and is_out_of_the_way(next, team.rival()))
   claim now.travelled == was.travelled and now.fares == 0
   claim if now.is_racing() { now.side == :front and now.stitch == 0 and now.stall == 0 }
 }
@@ -34,7 +31,7 @@ pub proof fn a_rethreaded_driver_has_time_to_look_ahead(play: Play, team: Team) 
   spec mender = follow(play, team)
   spec (was, now) = (mender.round.bus(team), after_a_tick(mender.round).bus(team))
 
-  require mender.back_for is some(ticks) and ticks < promised_grace
+  require mender.back_for is some(ticks) and ticks < promised.grace_ticks
 
   claim now.stall == 0 and now.snags == was.snags and now.fares >= was.fares
 }
@@ -83,10 +80,12 @@ spec fn keeps_time(mender: Mender) -> Bool {
   bus = mender.round.bus(mender.team)
   if bus.unpicked_at is none { return mender.out_for == 0 and mender.back_for is none }
   match mender.back_for {
-    none => bus.is_unpicked and mender.round.rethreading == max(promised_wait - mender.out_for, 0)
+    none => bus.is_unpicked
+      and mender.round.rethreading == max(promised.rethreading_ticks - mender.out_for, 0)
     some(ticks) => {
-      is_spared = bus.stall == 0 and (bus.has_arrived() or bus.grace == promised_grace - ticks)
-      not bus.is_unpicked and (is_spared or ticks >= promised_grace)
+      is_spared =
+        bus.stall == 0 and (bus.has_arrived() or bus.grace == promised.grace_ticks - ticks)
+      not bus.is_unpicked and (is_spared or ticks >= promised.grace_ticks)
     }
   }
 }

@@ -1,14 +1,10 @@
 // When a bus snags and when it squeezes by, so that a driver never has to choose between a snag and
 // being unpicked.
-import ../rules/bus { Bus, Team, ticks_a_second }
-import ../rules/ledge { Obstacle, ledge_length, one_stitch, reach }
+import ../rules/bus { Bus, Team }
+import ../rules/ledge { Obstacle, ledge_length, reach }
 import ../rules/round { Round }
 import ./play { Move, Play, after_a_tick }
-
-// These are the README's figures. They aren't taken from round.stet, which they're here to check.
-const promised_gap = one_stitch * 72 / 10
-const promised_ticks = ticks_a_second / 4
-const promised_grace = ticks_a_second * 6 / 10
+import ./promised
 
 // Near its rival, a bus that keeps to the other side of the cloth comes to no harm, whatever's
 // there.
@@ -52,7 +48,7 @@ spec fn is_unharmed(was: Bus, now: Bus) -> Bool {
 fn are_close(round: Round) -> Bool {
   round.red.is_racing()
     and round.blue.is_racing()
-    and (round.red.place() - round.blue.place()).abs() < promised_gap
+    and (round.red.place() - round.blue.place()).abs() < promised.close_gap
 }
 
 // Someone who follows one team's bus, and goes by what they've seen and not by what it remembers.
@@ -68,11 +64,12 @@ data Onlooker {
 }
 
 fn Onlooker.is_excused(self) -> Bool {
-  @is_close() or (@back_for is some(ticks) and ticks < promised_grace)
+  @is_close() or (@back_for is some(ticks) and ticks < promised.grace_ticks)
 }
 
 fn Onlooker.is_close(self) -> Bool {
-  are_close(@round) or (@round.bus(@team.rival()).is_unpicked and @alone_for < promised_ticks)
+  are_close(@round)
+    or (@round.bus(@team.rival()).is_unpicked and @alone_for < promised.aftermath_ticks)
 }
 
 // What the bus will run into in the next tick, and hasn't before.
@@ -117,7 +114,7 @@ fn watch(play: Play, team: Team) -> Onlooker {
 
 spec fn agrees_with_round(onlooker: Onlooker) -> Bool {
   (bus, rival) = (onlooker.round.bus(onlooker.team), onlooker.round.bus(onlooker.team.rival()))
-  owed = if rival.is_unpicked { max(promised_ticks - onlooker.alone_for, 0) } else { 0 }
+  owed = if rival.is_unpicked { max(promised.aftermath_ticks - onlooker.alone_for, 0) } else { 0 }
   (rival.unpicked_at is not none or onlooker.alone_for == 0)
     and (bus.is_unpicked or onlooker.round.aftermath == owed)
     and every obstacle: Obstacle {
@@ -129,7 +126,8 @@ spec fn agrees_on_grace(onlooker: Onlooker) -> Bool {
   bus = onlooker.round.bus(onlooker.team)
   is_back = bus.unpicked_at is not none and not bus.is_unpicked
   match onlooker.back_for {
-    some(ticks) => is_back and (bus.has_arrived() or bus.grace == max(promised_grace - ticks, 0))
+    some(ticks) =>
+      is_back and (bus.has_arrived() or bus.grace == max(promised.grace_ticks - ticks, 0))
     none => not is_back and bus.grace == 0
   }
 }

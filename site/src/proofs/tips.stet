@@ -2,14 +2,7 @@
 import ../rules/bus { Team }
 import ../rules/round { Round }
 import ./play { Play, after_a_press, after_a_tick }
-
-// These are the README's figures. They aren't taken from tip.stet, which they're here to check.
-table promised_tip(road: Int) -> Int {
-  0..=999     => 6
-  1000..=1999 => 4
-  2000..=2999 => 2
-  else        => 0
-}
+import ./promised
 
 // A bus's nose is 1.8 stitches ahead of its centre.
 fn road_left(round: Round) -> Int { (round.blue.place() - 1800) - (round.red.place() + 1800) }
@@ -19,7 +12,7 @@ pub proof fn a_press_earns_just_the_tip_for_the_road_left(play: Play, team: Team
   spec round = tally.round
   spec (was, now) = (round.bus(team), after_a_press(round, team).bus(team))
   spec is_due = tally.tips == 0 and round.must_give_way(team) and was.stitch >= 1000
-  spec due = if is_due { promised_tip(road_left(round)) } else { 0 }
+  spec due = if is_due { promised.tip(road_left(round)) } else { 0 }
   claim now.fares == was.fares + due
   claim after_a_press(round, team.rival()).bus(team) == was
 

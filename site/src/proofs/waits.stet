@@ -1,10 +1,8 @@
 // How long a warning lasts before an unpicking, and how long a wait nose to nose can last.
-import ../rules/bus { Team, bus_length, ticks_a_second, top_speed }
+import ../rules/bus { Team, bus_length, top_speed }
 import ../rules/round { Round }
 import ./play { Move, Play }
-
-// This is the README's 0.6 seconds. It isn't taken from round.stet, which it's here to check.
-const promised_ticks = ticks_a_second * 6 / 10
+import ./promised
 
 // A bus is unpicked only after 0.6 seconds of unbroken warning, unless it began that itself, by a
 // press when its rival already had right of way.
@@ -13,7 +11,7 @@ pub proof fn nobody_is_unpicked_unwarned_or_untouched(play: Play, team: Team) {
 
   require not keeper.round.bus(team).is_unpicked and keeper.after(:tick).round.bus(team).is_unpicked
 
-  claim keeper.warned_for >= promised_ticks or keeper.pressed_into_it
+  claim keeper.warned_for >= promised.notice_ticks or keeper.pressed_into_it
   claim are_touching(keeper.round)
 }
 
@@ -23,13 +21,13 @@ pub proof fn right_of_way_has_stood_before_it_counts(play: Play, team: Team) {
 
   require not keeper.round.bus(team).is_unpicked and keeper.after(:tick).round.bus(team).is_unpicked
 
-  claim keeper.outranked_for >= promised_ticks
+  claim keeper.outranked_for >= promised.notice_ticks
 }
 
 // Only a change in right of way starts a wait's 0.6 seconds again, and it never lasts over 1.8.
 pub proof fn a_wait_nose_to_nose_is_short(play: Play, team: Team) {
-  claim timed(play, team).stood_unchanged_for <= promised_ticks
-  claim timed(play, team).stood_for <= 3 * promised_ticks
+  claim timed(play, team).stood_unchanged_for <= promised.notice_ticks
+  claim timed(play, team).stood_for <= 3 * promised.notice_ticks
 }
 
 // No stitch grows during a wait, and a press ends one. So right of way can go from the climbing bus
@@ -110,7 +108,7 @@ fn timed(play: Play, team: Team) -> Timekeeper {
 
 // What's still owed of a warning will be made up by the notice, or by the road between the buses.
 spec fn warning_is_on_time(keeper: Timekeeper) -> Bool {
-  (round, owed) = (keeper.round, promised_ticks - keeper.warned_for)
+  (round, owed) = (keeper.round, promised.notice_ticks - keeper.warned_for)
   has_time = round.notice >= owed or round.gap() >= bus_length + owed * 2 * top_speed
   if keeper.pressed_into_it { return true }
   if keeper.warned_for > 0 { return has_time }
@@ -121,7 +119,7 @@ spec fn warning_is_on_time(keeper: Timekeeper) -> Bool {
 }
 
 spec fn handover_is_on_time(keeper: Timekeeper) -> Bool {
-  (round, owed) = (keeper.round, promised_ticks - keeper.outranked_for)
+  (round, owed) = (keeper.round, promised.notice_ticks - keeper.outranked_for)
   round.right_of_way() == keeper.team
     or round.notice >= owed
     or round.gap() >= bus_length + owed * 2 * top_speed
@@ -129,9 +127,9 @@ spec fn handover_is_on_time(keeper: Timekeeper) -> Bool {
 
 spec fn wait_is_on_time(keeper: Timekeeper) -> Bool {
   round = keeper.round
-  keeper.stood_unchanged_for + round.notice <= promised_ticks
+  keeper.stood_unchanged_for + round.notice <= promised.notice_ticks
     and keeper.stood_unchanged_for <= keeper.stood_for
-    and keeper.stood_for + round.notice + handovers_left(round) * promised_ticks
-      <= 3 * promised_ticks
+    and keeper.stood_for + round.notice + handovers_left(round) * promised.notice_ticks
+      <= 3 * promised.notice_ticks
     and round.is_nose_to_nose == (keeper.stood_for > 0)
 }
