@@ -77,12 +77,12 @@ table advice(leg: Leg) -> Str {
 fn state_of_race(contest: Contest) -> Text {
   round = contest.round()
   if round.may_yet_meet() { return outlook(contest) }
-  team = Team.all.first_where(it => round.bus(it).unpicked_at is not none)
+  team = Team.all.first_where(it => round.bus(it).fate is not :intact)
     else return "Safely past. Now bring the fares home."
 
   loser = Subject(contest, team)
   loser_is = "{loser.name} {loser.verb("are", "is")}"
-  if round.bus(team).is_unpicked {
+  if round.bus(team).is_unpicked() {
     "{loser_is} unpicked, and {loser.verb("lose", "loses")} {loser.pronoun.possessive} fares."
   } else {
     "{loser_is} rethreaded. Now bring the fares home."
@@ -136,5 +136,5 @@ pub fn scorecard(contest: Contest) -> List<ScoreLine> {
 
 fn takings(round: Round, team: Team) -> Text {
   fares = delivered(round, team)
-  if round.bus(team).unpicked_at is none { "{fares}" } else { "{fares} (unpicked)" }
+  if round.bus(team).fate is :intact { "{fares}" } else { "{fares} (unpicked)" }
 }

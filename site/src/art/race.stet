@@ -68,7 +68,7 @@ fn hop(passenger: Passenger, round: Round) -> F64 {
 
 fn bus_beneath(pen: Pen, workbox: Workbox, leg: Leg, bus: Bus, depth: F64) {
   facing_ahead(pen, leg, bus, () => {
-    if bus.is_unpicked { workbox.remains[Int(bus.team)].draw(pen) }
+    if bus.is_unpicked() { workbox.remains[Int(bus.team)].draw(pen) }
     pen.global_alpha = depth
     workbox.bulges[Int(bus.team)].draw(pen)
   })
@@ -76,7 +76,7 @@ fn bus_beneath(pen: Pen, workbox: Workbox, leg: Leg, bus: Bus, depth: F64) {
 
 // A diving bus tips onto its nose and sinks through the road, which hides what's below it.
 fn bus_on_top(pen: Pen, workbox: Workbox, leg: Leg, bus: Bus, depth: F64) {
-  if depth == 1.0 or bus.is_unpicked { return }
+  if depth == 1.0 or bus.is_unpicked() { return }
   facing_ahead(pen, leg, bus, () => {
     pen.begin_path()
     pen.rect(-70, -100, 140, 105)

@@ -47,7 +47,7 @@ fn fray(pen: Pen, at: Point, colour: Floss) {
 // The star is the smaller, so both show if a bus is unpicked just where it was tipped.
 pub fn mementos(pen: Pen, leg: Leg, buses: [Bus]) {
   for bus in buses {
-    distance = bus.unpicked_at else continue
+    distance = bus.unpicked_at() else continue
     tuft(pen, point_after(leg, bus.team, distance), floss.of_team(bus.team))
   }
 

@@ -48,7 +48,7 @@ fn dodge_along(ledge: Ledge, team: Team, fares_behind: Int, foresight: Int) -> B
   var bus = Bus(team, head_start: head_start.distance(ledge, fares_behind))
   while bus.is_racing() {
     decreases ledge_length - bus.travelled
-    invariant bus.team == team and not bus.is_unpicked and bus.stall == 0 and bus.snags.is_empty()
+    invariant bus.team == team and not bus.is_unpicked() and bus.stall == 0 and bus.snags.is_empty()
 
     // Whatever blocks the bus's side is either behind it, or has only just come into sight.
     invariant every obstacle in ledge.obstacles {

@@ -26,8 +26,8 @@ spec fn racing_left(round: Round) -> Int {
 
 // A round has one unpicking at most, and then a countdown and the rethreading itself.
 spec fn rethreading_left(round: Round) -> Int {
-  if round.red.is_unpicked or round.blue.is_unpicked { return round.rethreading + 1 }
-  is_done = round.red.unpicked_at is not none or round.blue.unpicked_at is not none
+  if round.red.is_unpicked() or round.blue.is_unpicked() { return round.rethreading + 1 }
+  is_done = round.red.fate is not :intact or round.blue.fate is not :intact
   if is_done { 0 } else { rethreading_ticks + 1 }
 }
 

@@ -5,7 +5,7 @@ import ./play { after_a_tick }
 import ./promised
 
 fn gets_unpicked(round: Round, team: Team) -> Bool {
-  not round.bus(team).is_unpicked and after_a_tick(round).bus(team).is_unpicked
+  not round.bus(team).is_unpicked() and after_a_tick(round).bus(team).is_unpicked()
 }
 
 pub proof fn opposite_sides_pass_safely(round: Round, team: Team) {

@@ -27,7 +27,7 @@ pub fn are_close(round: Round) -> Bool {
 
 pub fn Onlooker.is_close(self) -> Bool {
   are_close(@round)
-    or (@round.bus(@team.rival()).is_unpicked and @alone_for < promised.aftermath_ticks)
+    or (@round.bus(@team.rival()).is_unpicked() and @alone_for < promised.aftermath_ticks)
 }
 
 pub fn Onlooker.is_just_rethreaded(self) -> Bool {
@@ -38,7 +38,7 @@ pub fn Onlooker.is_just_rethreaded(self) -> Bool {
 pub fn Onlooker.next_met(self) -> Obstacle? {
   (bus, next) = (@round.bus(@team), after_a_tick(@round))
   if not bus.is_racing() or bus.stall > 0 { return none }
-  if next.is_nose_to_nose or next.bus(@team).is_unpicked { return none }
+  if next.is_nose_to_nose or next.bus(@team).is_unpicked() { return none }
   @round.ledge.obstacles.first_where(obstacle => {
     (obstacle.hazard == :rockfall) == (bus.side == :front)
       and (obstacle.at - bus.place()).abs() < reach
@@ -50,13 +50,13 @@ fn Onlooker.see(edit self, move: Move) {
   match move {
     :press(team) => @round.press(team)
     :tick => {
-      was_unpicked = @round.bus(@team).is_unpicked
+      was_unpicked = @round.bus(@team).is_unpicked()
       if @next_met() is some(obstacle) { @met.push(obstacle) }
-      if @round.bus(@team.rival()).is_unpicked { @alone_for += 1 }
+      if @round.bus(@team.rival()).is_unpicked() { @alone_for += 1 }
       if was_unpicked { @out_for += 1 }
       if @back_for is some(ticks) { @back_for = ticks + 1 }
       @round.tick()
-      if was_unpicked and not @round.bus(@team).is_unpicked { @back_for = 0 }
+      if was_unpicked and not @round.bus(@team).is_unpicked() { @back_for = 0 }
     }
   }
 }
@@ -86,10 +86,10 @@ spec fn agrees_on_obstacles(onlooker: Onlooker) -> Bool {
 
 spec fn agrees_on_unpicking(onlooker: Onlooker) -> Bool {
   (bus, rival) = (onlooker.round.bus(onlooker.team), onlooker.round.bus(onlooker.team.rival()))
-  owed = if rival.is_unpicked { max(promised.aftermath_ticks - onlooker.alone_for, 0) } else { 0 }
-  (rival.unpicked_at is not none or onlooker.alone_for == 0)
-    and (bus.unpicked_at is not none or onlooker.out_for == 0)
-    and if bus.is_unpicked {
+  owed = if rival.is_unpicked() { max(promised.aftermath_ticks - onlooker.alone_for, 0) } else { 0 }
+  (rival.fate is not :intact or onlooker.alone_for == 0)
+    and (bus.fate is not :intact or onlooker.out_for == 0)
+    and if bus.is_unpicked() {
       onlooker.round.rethreading == max(promised.rethreading_ticks - onlooker.out_for, 0)
     } else {
       onlooker.round.aftermath == owed
@@ -98,7 +98,7 @@ spec fn agrees_on_unpicking(onlooker: Onlooker) -> Bool {
 
 spec fn agrees_on_grace(onlooker: Onlooker) -> Bool {
   bus = onlooker.round.bus(onlooker.team)
-  is_back = bus.unpicked_at is not none and not bus.is_unpicked
+  is_back = bus.fate is :rethreaded(_)
   ticks = onlooker.back_for else return not is_back and bus.grace == 0
   is_back
     and (bus.has_arrived() or bus.grace == max(promised.grace_ticks - ticks, 0))

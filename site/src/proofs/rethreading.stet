@@ -10,7 +10,7 @@ pub proof fn a_bus_is_rethreaded_as_soon_as_it_may_be(play: Play, team: Team) {
   spec next = after_a_tick(onlooker.round)
   spec (was, now) = (onlooker.round.bus(team), next.bus(team))
 
-  require was.is_unpicked
+  require was.is_unpicked()
 
   claim now.is_racing()
     == (onlooker.out_for + 1 >= promised.rethreading_ticks
@@ -26,7 +26,7 @@ pub proof fn a_rethreaded_bus_never_meets_its_rival_again(play: Play, team: Team
   require onlooker.back_for is not none
 
   claim is_out_of_the_way(onlooker.round, team.rival()) and not onlooker.round.may_yet_meet()
-  claim not (next.is_nose_to_nose or next.red.is_unpicked or next.blue.is_unpicked)
+  claim not (next.is_nose_to_nose or next.red.is_unpicked() or next.blue.is_unpicked())
 }
 
 pub proof fn a_rethreaded_driver_has_time_to_look_ahead(play: Play, team: Team) {

@@ -22,7 +22,7 @@ pub proof fn a_bus_snags_just_when_it_had_room_to_dodge(play: Play, team: Team) 
   spec next = after_a_tick(onlooker.round)
   spec (was, now) = (onlooker.round.bus(team), next.bus(team))
 
-  require was.is_racing() and not now.is_unpicked
+  require was.is_racing() and not now.is_unpicked()
 
   claim if next.is_nose_to_nose {
     now == was
@@ -39,7 +39,7 @@ pub proof fn a_bus_snags_just_when_it_had_room_to_dodge(play: Play, team: Team) 
 }
 
 spec fn is_unharmed(was: Bus, now: Bus) -> Bool {
-  not now.is_unpicked
+  not now.is_unpicked()
     and now.snags == was.snags
     and now.fares >= was.fares
     and now.stitch - was.stitch == now.travelled - was.travelled

@@ -9,7 +9,8 @@ import ./promised
 pub proof fn nobody_is_unpicked_unwarned_or_untouched(play: Play, team: Team) {
   spec keeper = timed(play, team)
 
-  require not keeper.round.bus(team).is_unpicked and keeper.after(:tick).round.bus(team).is_unpicked
+  require not keeper.round.bus(team).is_unpicked()
+    and keeper.after(:tick).round.bus(team).is_unpicked()
 
   claim keeper.warned_for >= promised.notice_ticks or keeper.pressed_into_it
   claim are_touching(keeper.round)
@@ -19,7 +20,8 @@ pub proof fn nobody_is_unpicked_unwarned_or_untouched(play: Play, team: Team) {
 pub proof fn right_of_way_has_stood_before_it_counts(play: Play, team: Team) {
   spec keeper = timed(play, team)
 
-  require not keeper.round.bus(team).is_unpicked and keeper.after(:tick).round.bus(team).is_unpicked
+  require not keeper.round.bus(team).is_unpicked()
+    and keeper.after(:tick).round.bus(team).is_unpicked()
 
   claim keeper.outranked_for >= promised.notice_ticks
 }

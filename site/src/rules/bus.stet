@@ -29,6 +29,10 @@ pub fn Team.place_after(self, travelled: Int) -> Int {
   if self == :red { travelled } else { ledge_length - travelled }
 }
 
+// A bus is unpicked once in a round at most. It stays where it is until it's rethreaded, and `from`
+// is how far it had travelled by then.
+pub type Fate = intact | unpicked | rethreaded(from: Int)
+
 pub type Bus {
   pub readonly team: Team,
   // How far along the ledge it set off. That counts as travelled, but isn't sewn.
@@ -41,9 +45,7 @@ pub type Bus {
   pub readonly fares: Int = 0,
   // The ticks for which a snag will still hold it.
   pub readonly stall: Int = 0,
-  pub readonly is_unpicked: Bool = false,
-  // How far it had travelled when it was unpicked, even if it has been rethreaded since.
-  pub readonly unpicked_at: Int? = none,
+  pub readonly fate: Fate = :intact,
   // A bus that has just been rethreaded squeezes by everything for this many more ticks.
   pub readonly grace: Size = 0,
   // How far it had travelled each time that it went through the cloth.
@@ -59,14 +61,12 @@ pub type Bus {
   claim 0 <= @stitch <= @travelled <= ledge_length
   claim 0 <= @head_start <= @travelled - @stitch
   claim @fares >= 0 and 0 <= @stall <= stall_ticks
-  claim if @is_unpicked {
-    @fares == 0 and @unpicked_at == @travelled and @travelled < ledge_length
-  }
+  claim if @fate is :unpicked { @fares == 0 and @travelled < ledge_length }
   // The thread is drawn from the head start, the holes, the breaks and the tuft, and a driver
   // judges the rival by it.
   claim @travelled - @stitch == max(
     max(@holes.last() else 0, @breaks.last() else 0),
-    max(@head_start, if @is_unpicked { 0 } else { @unpicked_at else 0 }),
+    max(@head_start, if @fate is :rethreaded(from) { from } else { 0 }),
   )
   claim (@side == :front) == (@holes.size % 2 == 0)
 
@@ -80,7 +80,18 @@ pub fn Bus.place(self) -> Int { @team.place_after(@travelled) }
 
 pub fn Bus.has_arrived(self) -> Bool { @travelled == ledge_length }
 
-pub fn Bus.is_racing(self) -> Bool { not @is_unpicked and not @has_arrived() }
+pub fn Bus.is_unpicked(self) -> Bool { @fate is :unpicked }
+
+// How far it had travelled when it was unpicked, even if it has been rethreaded since.
+pub fn Bus.unpicked_at(self) -> Int? {
+  match @fate {
+    :intact => none
+    :unpicked => @travelled
+    :rethreaded(from) => from
+  }
+}
+
+pub fn Bus.is_racing(self) -> Bool { not @is_unpicked() and not @has_arrived() }
 
 pub fn Bus.tipped(self) -> Size { @tip?.fares else 0 }
 
@@ -105,7 +116,7 @@ pub fn Bus.plunge(edit self) {
 // never held up by that one.
 pub fn Bus.drive(edit self, ledge: Ledge, is_close: Bool = false) {
   claim 0 <= @travelled - old @travelled <= top_speed
-  claim @team == old @team and @side == old @side and @is_unpicked == old @is_unpicked
+  claim @team == old @team and @side == old @side and @fate == old @fate
 
   // A bus that's close, or whose way is clear, loses nothing. Its stitch grows as much as it moves.
   claim if is_close or ledge.is_clear(old @place(), @side) {
@@ -154,7 +165,7 @@ fn Bus.snag_on(edit self, obstacle: Obstacle) {
 }
 
 pub fn Bus.collect(edit self, fares: Int) {
-  require fares >= 0 and not @is_unpicked
+  require fares >= 0 and not @is_unpicked()
 
   @fares += fares
 }
@@ -165,18 +176,17 @@ pub fn Bus.take_tip(edit self, fares: Size) {
 }
 
 pub fn Bus.unpick(edit self) {
-  proved require @is_racing() and @unpicked_at is none
+  proved require @is_racing() and @fate is :intact
 
-  @is_unpicked = true
-  @unpicked_at = @travelled
+  @fate = :unpicked
   @fares = 0
 }
 
 pub fn Bus.rethread(edit self) {
-  proved require @is_unpicked
+  proved require @is_unpicked()
 
   if @side == :back { @holes.push(@travelled) }
-  @is_unpicked = false
+  @fate = :rethreaded(@travelled)
   @side = :front
   @stitch = 0
   @stall = 0

@@ -79,7 +79,7 @@ pub fn Contest.tick(edit self) {
   // The computer never presses a person's button, and no bus moves more than a tick's worth.
   claim every team: Team {
     (was, now) = ((old self).round().bus(team), @rounds[old @index].bus(team))
-    is_rethreaded_from_back = was.is_unpicked and not now.is_unpicked and was.side == :back
+    is_rethreaded_from_back = was.is_unpicked() and not now.is_unpicked() and was.side == :back
     holes = if is_rethreaded_from_back { was.holes + [was.travelled] } else { was.holes }
     now.travelled - was.travelled <= top_speed
       and (@seats.driver(team) is not none or now.holes == holes)

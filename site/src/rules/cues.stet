@@ -45,14 +45,14 @@ fn of_buses(before: Round, after: Round) -> List<Cue> {
 fn of_bus(before: Round, after: Round, team: Team) -> List<Cue> {
   (was, now) = (before.bus(team), after.bus(team))
   var cues = List<Cue>()
-  if was.is_unpicked and not now.is_unpicked { cues.push(:rethreaded(team)) }
+  if was.is_unpicked() and not now.is_unpicked() { cues.push(:rethreaded(team)) }
   if now.squeezes.size > was.squeezes.size { cues.push(:squeezed(team)) }
 
   // A tip comes with a press, so it's aboard before anything else happens.
   tip = now.tipped() - was.tipped()
   aboard = was.fares + tip
   if tip > 0 { cues.push(:tipped(team, tip)) }
-  if now.is_unpicked and not was.is_unpicked { return cues + [:unpicked(team, aboard)] }
+  if now.is_unpicked() and not was.is_unpicked() { return cues + [:unpicked(team, aboard)] }
 
   if after.press_count(team) > before.press_count(team) { cues.push(:plunged(team, now.side)) }
   if tip == 0 and now.side != was.side and is_threatened(before, team, close_shave) {

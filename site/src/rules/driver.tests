@@ -30,7 +30,7 @@ test "even the gentlest driver beats a bus whose button is never pressed" {
 
 test "the gentle driver sometimes blunders, and the ruthless one doesn't hit the scenery" {
   rounds = season(:mabel, :bobbin)
-  expect rounds.any(round => round.red.unpicked_at is not none)
+  expect rounds.any(round => round.red.fate is not :intact)
   expect rounds.any(round => not round.red.snags.is_empty())
   expect season(:bobbin, :bobbin).all(round => round.red.snags + round.blue.snags == [])
 }
@@ -114,7 +114,7 @@ test "a snagged driver ducks during a wait, if it's quick enough to notice" {
     round.tick()
   }
 
-  expect not round.blue.is_unpicked
+  expect not round.blue.is_unpicked()
 }
 
 type Gap = Int where 0 <= it <= 12_000

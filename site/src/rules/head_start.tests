@@ -57,7 +57,7 @@ test "23 behind gets 4 stitches, which aren't sewn and so don't win right of way
 
   scree = after_race(contest)
   expect deliveries(scree) == [(10, 0), (13, 0), (3, 6)]
-  expect scree.rounds[2].red.unpicked_at is not none
+  expect scree.rounds[2].red.fate is not :intact
 }
 
 test "a close match has only two head starts" {

@@ -8,9 +8,8 @@ import ./squeezing { faultless, laggard }
 
 // The round after each tick from the one in which the bus is unpicked, and how long that lasts.
 fn from_unpicking(race: Race, team: Team) -> (List<Round>, Int) {
-  rounds =
-    race.moments().map(it => copy it.round()).filter(it => it.bus(team).unpicked_at is not none)
-  (rounds, rounds.count(it => it.bus(team).is_unpicked))
+  rounds = race.moments().map(it => copy it.round()).filter(it => it.bus(team).fate is not :intact)
+  (rounds, rounds.count(it => it.bus(team).is_unpicked()))
 }
 
 fn hands_off(leg: Leg) -> Race { Race { leg, red: [], blue: [] } }

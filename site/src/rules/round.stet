@@ -33,15 +33,14 @@ pub type Round {
   pub readonly presses: List<Press> = [],
 }
   claim @red.team == :red and @blue.team == :blue
-  claim @red.unpicked_at is none or @blue.unpicked_at is none
+  claim @red.fate is :intact or @blue.fate is :intact
   claim @notice <= notice_ticks
   claim @aftermath <= @rethreading <= rethreading_ticks
-  claim @rethreading == 0 or @red.is_unpicked or @blue.is_unpicked
+  claim @rethreading == 0 or @red.is_unpicked() or @blue.is_unpicked()
   claim is_clear_if_rethreaded(@red, @blue) and is_clear_if_rethreaded(@blue, @red)
 
 spec fn is_clear_if_rethreaded(bus: Bus, rival: Bus) -> Bool {
-  bus.unpicked_at is none
-    or bus.is_unpicked
+  bus.fate is not :rethreaded(_)
     or rival.has_arrived()
     or bus.travelled + rival.travelled >= ledge_length + bus_length
 }
@@ -112,7 +111,7 @@ pub fn Round.press(edit self, team: Team) {
   claim identical(@bus(team.rival()), (old self).bus(team.rival()))
   claim @bus(team).fares
     == (old self).bus(team).fares + ((old self).band_earned(team)?.fares else 0)
-  claim @bus(team).is_unpicked == (old self).bus(team).is_unpicked
+  claim @bus(team).fate == (old self).bus(team).fate
 
   // A press never shortens the notice, and lengthens it only if it hands over right of way or puts
   // the rival in danger.
@@ -178,7 +177,7 @@ pub fn Round.tick(edit self) {
 
 // A bus waits until its rival is out of the way, so that the two never meet again.
 fn Round.can_rethread(self, team: Team) -> Bool {
-  @bus(team).is_unpicked
+  @bus(team).is_unpicked()
     and @rethreading == 0
     and (@gap() <= -bus_length or @bus(team.rival()).has_arrived())
 }

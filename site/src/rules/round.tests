@@ -14,7 +14,7 @@ fn run_out(edit round: Round) {
 }
 
 fn unpicked(round: Round) -> List<Team> {
-  Team.all.filter(team => round.bus(team).unpicked_at is not none)
+  Team.all.filter(team => round.bus(team).fate is not :intact)
 }
 
 test "when nobody presses, the bus that's climbing has right of way" {
@@ -127,7 +127,7 @@ test "a snagged bus has 0.6 seconds to give way to a rival who comes through bes
   expect round.red == ambush.red and round.blue == ambush.blue
   if gives_way { round.press(:blue) }
   round.tick()
-  expect round.blue.is_unpicked == not gives_way
+  expect round.blue.is_unpicked() == not gives_way
   run_out(edit round)
   expect unpicked(round) == if gives_way { [] } else { [:blue] }
 }
@@ -142,7 +142,7 @@ test "two presses at once don't stretch a wait, if right of way stays where it i
 
   expect round.blue.is_racing()
   round.tick()
-  expect round.blue.is_unpicked
+  expect round.blue.is_unpicked()
 }
 
 test "a rival who goes away and comes back gives the whole warning again" {
@@ -154,7 +154,7 @@ test "a rival who goes away and comes back gives the whole warning again" {
   run(edit round, 120)
   expect round.blue.is_racing()
   round.tick()
-  expect round.blue.is_unpicked
+  expect round.blue.is_unpicked()
 }
 
 test "a bus that pops up under its rival gets no wait, unless it had right of way" {
@@ -166,7 +166,7 @@ test "a bus that pops up under its rival gets no wait, unless it had right of wa
   run(edit round, wait)
   expect round.blue.is_racing()
   round.tick()
-  expect round.blue.is_unpicked
+  expect round.blue.is_unpicked()
 }
 
 test "a driver who loses right of way at the last instant is unpicked 0.6 seconds later" {
@@ -175,7 +175,7 @@ test "a driver who loses right of way at the last instant is unpicked 0.6 second
   run(edit round, 120)
   expect round.red.is_racing()
   round.tick()
-  expect round.red.is_unpicked
+  expect round.red.is_unpicked()
 }
 
 // Both pass under the Pocket's rockfalls. Blue pops up first, and so red flies the gold pennant.
@@ -194,7 +194,7 @@ test "a bus that pops up with right of way, and so loses it, has 0.6 seconds to 
   expect round.must_give_way(:red)
   if gives_way { round.press(:red) }
   round.tick()
-  expect round.red.is_unpicked == not gives_way
+  expect round.red.is_unpicked() == not gives_way
 }
 
 test "a bus that ducks just after its rival did has 0.6 seconds to duck again" {
@@ -208,5 +208,5 @@ test "a bus that ducks just after its rival did has 0.6 seconds to duck again" {
   run(edit round, 120)
   expect round.must_give_way(:blue)
   round.tick()
-  expect round.blue.is_unpicked
+  expect round.blue.is_unpicked()
 }

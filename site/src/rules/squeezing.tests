@@ -17,7 +17,7 @@ test "a bus squeezes by a rockfall as its rival passes under it, and goes on whe
 test "a bus that dives onto its rival to miss the rockfall is unpicked at once" {
   race = Race { red: (faultless + [32_000]).sorted(), blue: laggard }
   dive = race.moments().first_where(it => it.round().red.holes.size == 5) else panic("no dive")
-  expect dive.round().red.is_unpicked
+  expect dive.round().red.is_unpicked()
   expect race.deliveries() == (2, 2)
 }
 

@@ -26,8 +26,8 @@ fn after_red_yields(presses: List<(Int, Team)>) -> List<Round> {
 }
 
 fn unpicking(rounds: [Round]) -> (Team, Int)? {
-  round = try rounds.first_where(it => it.red.is_unpicked or it.blue.is_unpicked)
-  (if round.red.is_unpicked { Team.red } else { Team.blue }, round.clock)
+  round = try rounds.first_where(it => it.red.is_unpicked() or it.blue.is_unpicked())
+  (if round.red.is_unpicked() { Team.red } else { Team.blue }, round.clock)
 }
 
 fn takings(rounds: [Round]) -> (Int, Int)? {
@@ -75,5 +75,5 @@ test "the longest wait is a tick short of 1.8 seconds" {
 
   expect holders
     == List.filled(119, uphill) + List.filled(120, uphill.rival()) + List.filled(120, uphill)
-  expect round.bus(uphill.rival()).is_unpicked
+  expect round.bus(uphill.rival()).is_unpicked()
 }
