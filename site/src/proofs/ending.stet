@@ -26,9 +26,8 @@ spec fn racing_left(round: Round) -> Int {
 
 // A round has one unpicking at most, and then a countdown and the rethreading itself.
 spec fn rethreading_left(round: Round) -> Int {
-  if round.red.is_unpicked() or round.blue.is_unpicked() { return round.rethreading + 1 }
-  is_done = round.red.fate is not :intact or round.blue.fate is not :intact
-  if is_done { 0 } else { rethreading_ticks + 1 }
+  is_done = round.red.fate is :rethreaded(_) or round.blue.fate is :rethreaded(_)
+  if is_done { 0 } else { max(rethreading_ticks - round.unpicked_for, 0) + 1 }
 }
 
 // A bus moves in every tick for which it isn't snagged, and each obstacle can snag it only once.

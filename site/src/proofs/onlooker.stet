@@ -84,16 +84,11 @@ spec fn agrees_on_obstacles(onlooker: Onlooker) -> Bool {
   }
 }
 
+// Only one of the two stopwatches ever runs, since only one bus can be unpicked.
 spec fn agrees_on_unpicking(onlooker: Onlooker) -> Bool {
   (bus, rival) = (onlooker.round.bus(onlooker.team), onlooker.round.bus(onlooker.team.rival()))
-  owed = if rival.is_unpicked() { max(promised.aftermath_ticks - onlooker.alone_for, 0) } else { 0 }
-  (rival.fate is not :intact or onlooker.alone_for == 0)
-    and (bus.fate is not :intact or onlooker.out_for == 0)
-    and if bus.is_unpicked() {
-      onlooker.round.rethreading == max(promised.rethreading_ticks - onlooker.out_for, 0)
-    } else {
-      onlooker.round.aftermath == owed
-    }
+  onlooker.out_for == (if bus.fate is :intact { 0 } else { onlooker.round.unpicked_for })
+    and onlooker.alone_for == (if rival.fate is :intact { 0 } else { onlooker.round.unpicked_for })
 }
 
 spec fn agrees_on_grace(onlooker: Onlooker) -> Bool {

@@ -6,6 +6,8 @@ import ./passenger { Passenger }
 import ./tip { Band }
 
 pub const notice_ticks = ticks_a_second * 6 / 10
+
+// After an unpicking, the other bus still counts as close for a moment, and the rethreading waits.
 const aftermath_ticks = ticks_a_second / 4
 pub const rethreading_ticks = ticks_a_second
 
@@ -24,10 +26,8 @@ pub type Round {
   pub readonly notice: Size = 0,
   // Whether the buses spent the last tick waiting for the notice to run out.
   pub readonly is_nose_to_nose: Bool = false,
-  // A bus that has unpicked its rival still counts as close to it for this many more ticks.
-  pub readonly aftermath: Size = 0,
-  // An unpicked bus can't be rethreaded for this many more ticks.
-  pub readonly rethreading: Size = 0,
+  // The ticks for which a bus has been unpicked, after the one in which that happened.
+  pub readonly unpicked_for: Size = 0,
   // The ticks and the presses so far, by which the computer's drivers time themselves.
   pub readonly clock: Int = 0,
   pub readonly presses: List<Press> = [],
@@ -35,8 +35,7 @@ pub type Round {
   claim @red.team == :red and @blue.team == :blue
   claim @red.fate is :intact or @blue.fate is :intact
   claim @notice <= notice_ticks
-  claim @aftermath <= @rethreading <= rethreading_ticks
-  claim @rethreading == 0 or @red.is_unpicked() or @blue.is_unpicked()
+  claim @unpicked_for == 0 or @red.fate is not :intact or @blue.fate is not :intact
   claim is_clear_if_rethreaded(@red, @blue) and is_clear_if_rethreaded(@blue, @red)
 
 spec fn is_clear_if_rethreaded(bus: Bus, rival: Bus) -> Bool {
@@ -77,9 +76,12 @@ pub fn Round.may_yet_meet(self) -> Bool {
   @red.is_racing() and @blue.is_racing() and @gap() > -bus_length
 }
 
+fn Round.has_unpicked_bus(self) -> Bool { @red.is_unpicked() or @blue.is_unpicked() }
+
 // With less than a bus length of road between them, a driver may have no room to dodge an obstacle.
 fn Round.are_close(self) -> Bool {
-  @aftermath > 0 or (@red.is_racing() and @blue.is_racing() and @gap().abs() < 2 * bus_length)
+  if @has_unpicked_bus() { return @unpicked_for < aftermath_ticks }
+  @red.is_racing() and @blue.is_racing() and @gap().abs() < 2 * bus_length
 }
 
 // The longer stitch has right of way. As on any mountain road, a tie goes to the bus that's
@@ -151,8 +153,7 @@ pub fn Round.tick(edit self) {
   @clock += 1
   holder = @right_of_way()
   is_close = @are_close()
-  if @aftermath > 0 { @aftermath -= 1 }
-  if @rethreading > 0 { @rethreading -= 1 }
+  if @has_unpicked_bus() { @unpicked_for += 1 }
   is_meeting = @gap() < bus_length and @must_give_way(holder.rival())
   @is_nose_to_nose = is_meeting and @notice > 0
   if @notice > 0 {
@@ -162,8 +163,6 @@ pub fn Round.tick(edit self) {
     if is_meeting { return }
   } else if is_meeting {
     if holder == :red { @blue.unpick() } else { @red.unpick() }
-    @aftermath = aftermath_ticks
-    @rethreading = rethreading_ticks
   }
 
   @red.drive(@ledge, is_close: is_close)
@@ -178,7 +177,7 @@ pub fn Round.tick(edit self) {
 // A bus waits until its rival is out of the way, so that the two never meet again.
 fn Round.can_rethread(self, team: Team) -> Bool {
   @bus(team).is_unpicked()
-    and @rethreading == 0
+    and @unpicked_for >= rethreading_ticks
     and (@gap() <= -bus_length or @bus(team.rival()).has_arrived())
 }
 
