@@ -33,8 +33,8 @@ fn Driver.side_for_rival(self, round: Round, team: Team, seed: Int) -> Side? {
   if not round.may_yet_meet() { return none }
 
   // The gap closes at the speed of both buses, so the same nerve needs twice the margin.
-  is_close = round.gap() <= bus_length + 2 * @margin(seed, 0)
-  if not (is_close or round.is_nose_to_nose) { return none }
+  is_time_to_decide = round.gap() <= bus_length + 2 * @margin(seed, 0)
+  if not (is_time_to_decide or round.is_nose_to_nose) { return none }
   bus = round.bus(team)
   (rival_side, rival_stitch) = @side_and_stitch_seen(round, team.rival())
   stands_firm = bus.stitch > rival_stitch or (bus.stitch == rival_stitch and team == round.uphill)

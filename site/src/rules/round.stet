@@ -27,7 +27,7 @@ pub type Round {
   // Whether the buses spent the last tick waiting for the notice to run out.
   pub readonly is_nose_to_nose: Bool = false,
   // The ticks for which a bus has been unpicked, after the one in which that happened.
-  pub readonly unpicked_for: Size = 0,
+  pub readonly unpicked_for: Int = 0,
   // The ticks and the presses so far, by which the computer's drivers time themselves.
   pub readonly clock: Int = 0,
   pub readonly presses: List<Press> = [],
@@ -35,7 +35,8 @@ pub type Round {
   claim @red.team == :red and @blue.team == :blue
   claim @red.fate is :intact or @blue.fate is :intact
   claim @notice <= notice_ticks
-  claim @unpicked_for == 0 or @red.fate is not :intact or @blue.fate is not :intact
+  claim @unpicked_for >= 0
+  claim if @red.fate is :intact and @blue.fate is :intact { @unpicked_for == 0 }
   claim is_clear_if_rethreaded(@red, @blue) and is_clear_if_rethreaded(@blue, @red)
 
 spec fn is_clear_if_rethreaded(bus: Bus, rival: Bus) -> Bool {
@@ -53,7 +54,10 @@ pub fn Round.new(ledge: Ledge, uphill: Team, waiting: List<Passenger>, red_lead:
   Round { ledge, uphill, waiting, red, blue }
 }
 
-pub fn Round.bus(self, team: Team) -> read Bus {
+pub fn Round.bus(self, team: Team) -> read Bus { @bus_to_change(team) }
+
+// This isn't pub, since other modules may only read a bus.
+fn Round.bus_to_change(self, team: Team) -> edit Bus {
   if team == :red { @red } else { @blue }
 }
 
@@ -134,54 +138,57 @@ pub fn Round.press(edit self, team: Team) {
     stitch_start: bus.travelled - bus.stitch,
   })
 
-  if @band_earned(team) is some(band) {
-    if team == :red { @red.take_tip(band.fares) } else { @blue.take_tip(band.fares) }
-  }
-
   holder = @right_of_way()
-  if team == :red { @red.plunge() } else { @blue.plunge() }
-
-  // A climbing bus keeps right of way through a press if its rival has no stitch either. That
-  // doesn't start a wait again, or pressing twice between ticks could hold the race up for ever.
-  is_ambush = @must_give_way(team.rival()) and not @is_nose_to_nose
-  if @right_of_way() != holder or is_ambush { @notice = notice_ticks }
+  if @band_earned(team) is some(band) { @bus_to_change(team).take_tip(band.fares) }
+  @bus_to_change(team).plunge()
+  @give_notice_if_due(holder, presser: team)
 }
 
-// A meeting is settled before anything moves, so it goes by the right of way as it last stood.
-// So is whether the buses are close, which is then the same for both.
+// Whether the buses meet, and whether they're close, are both settled before anything moves. So a
+// meeting goes by the right of way as it last stood, and the closeness is the same for both buses.
 pub fn Round.tick(edit self) {
-  @clock += 1
-  holder = @right_of_way()
-  is_close = @are_close()
-  if @has_unpicked_bus() { @unpicked_for += 1 }
-  is_meeting = @gap() < bus_length and @must_give_way(holder.rival())
+  (holder, is_close) = (@right_of_way(), @are_close())
+  is_meeting = @road() < 0 and @must_give_way(holder.rival())
   @is_nose_to_nose = is_meeting and @notice > 0
-  if @notice > 0 {
-    @notice -= 1
-
-    // The buses stand nose to nose until one gives way, or the notice runs out.
-    if is_meeting { return }
-  } else if is_meeting {
-    if holder == :red { @blue.unpick() } else { @red.unpick() }
+  @count_tick()
+  if not @is_nose_to_nose {
+    if is_meeting { @bus_to_change(holder.rival()).unpick() }
+    @drive(:red, is_close)
+    @drive(:blue, is_close)
+    @rethread_if_due(:red)
+    @rethread_if_due(:blue)
+    @give_notice_if_due(holder)
   }
+}
 
-  @red.drive(@ledge, is_close: is_close)
-  @blue.drive(@ledge, is_close: is_close)
-  pick_up(edit @red, edit @waiting)
-  pick_up(edit @blue, edit @waiting)
-  if @can_rethread(:red) { @red.rethread() }
-  if @can_rethread(:blue) { @blue.rethread() }
-  if @right_of_way() != holder { @notice = notice_ticks }
+fn Round.count_tick(edit self) {
+  @clock += 1
+  if @notice > 0 { @notice -= 1 }
+  if @has_unpicked_bus() { @unpicked_for += 1 }
+}
+
+// Buses that meet while the notice is running wait nose to nose, until one ducks or it runs out.
+// This is the only place where it starts, or starts again, and it does so in two cases:
+// - Right of way has changed hands, by a press or in a tick, whether or not the buses are waiting.
+// - A press is an ambush: it leaves the rival having to give way, though right of way stays where
+//   it was. That's a climbing bus coming through the cloth beside a rival who has no stitch either.
+//   It doesn't count during a wait, or double presses could hold the race up for ever.
+fn Round.give_notice_if_due(edit self, last_holder: Team, presser: Team? = none) {
+  has_changed_hands = @right_of_way() != last_holder
+  is_ambush = presser is some(team) and @must_give_way(team.rival())
+  if has_changed_hands or (is_ambush and not @is_nose_to_nose) { @notice = notice_ticks }
+}
+
+// The bus drives on, and then takes one passenger aboard if it can.
+fn Round.drive(edit self, team: Team, is_close: Bool) {
+  edit bus = @bus_to_change(team)
+  bus.drive(@ledge, is_close: is_close)
+  index = @waiting.find_where(passenger => passenger.can_board(bus)) else return
+  bus.collect(@waiting.remove(index).fare())
 }
 
 // A bus waits until its rival is out of the way, so that the two never meet again.
-fn Round.can_rethread(self, team: Team) -> Bool {
-  @bus(team).is_unpicked()
-    and @unpicked_for >= rethreading_ticks
-    and (@gap() <= -bus_length or @bus(team.rival()).has_arrived())
-}
-
-fn pick_up(edit bus: Bus, edit waiting: List<Passenger>) {
-  index = waiting.find_where(passenger => passenger.can_board(bus)) else return
-  bus.collect(waiting.remove(index).fare())
+fn Round.rethread_if_due(edit self, team: Team) {
+  if not @bus(team).is_unpicked() or @unpicked_for < rethreading_ticks { return }
+  if @gap() <= -bus_length or @bus(team.rival()).has_arrived() { @bus_to_change(team).rethread() }
 }
