@@ -11,8 +11,9 @@ pub fn Passenger.fare(self) -> Int {
 }
 
 pub fn Passenger.can_board(self, bus: Bus) -> Bool {
-  bus.is_racing()
+  place = bus.place()
+  place - door_reach <= @at <= place + door_reach
     and bus.side == :front
     and @waits_for != bus.team.rival()
-    and bus.place() - door_reach <= @at <= bus.place() + door_reach
+    and bus.is_racing()
 }

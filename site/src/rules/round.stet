@@ -80,11 +80,13 @@ pub fn Round.may_yet_meet(self) -> Bool {
   @red.is_racing() and @blue.is_racing() and @gap() > -bus_length
 }
 
-fn Round.has_unpicked_bus(self) -> Bool { @red.is_unpicked() or @blue.is_unpicked() }
+fn Round.unpicked_team(self) -> Team? {
+  if @red.is_unpicked() { :red } else if @blue.is_unpicked() { :blue } else { none }
+}
 
 // With less than a bus length of road between them, a driver may have no room to dodge an obstacle.
 fn Round.are_close(self) -> Bool {
-  if @has_unpicked_bus() { return @unpicked_for < aftermath_ticks }
+  if @unpicked_team() is not none { return @unpicked_for < aftermath_ticks }
   @red.is_racing() and @blue.is_racing() and @gap().abs() < 2 * bus_length
 }
 
@@ -153,10 +155,9 @@ pub fn Round.tick(edit self) {
   @count_tick()
   if not @is_nose_to_nose {
     if is_meeting { @bus_to_change(holder.rival()).unpick() }
-    @drive(:red, is_close)
-    @drive(:blue, is_close)
-    @rethread_if_due(:red)
-    @rethread_if_due(:blue)
+    drive_and_pick_up(edit @red, @ledge, is_close, edit @waiting)
+    drive_and_pick_up(edit @blue, @ledge, is_close, edit @waiting)
+    @rethread_if_due()
     @give_notice_if_due(holder)
   }
 }
@@ -164,7 +165,7 @@ pub fn Round.tick(edit self) {
 fn Round.count_tick(edit self) {
   @clock += 1
   if @notice > 0 { @notice -= 1 }
-  if @has_unpicked_bus() { @unpicked_for += 1 }
+  if @unpicked_team() is not none { @unpicked_for += 1 }
 }
 
 // Buses that meet while the notice is running wait nose to nose, until one ducks or it runs out.
@@ -179,16 +180,15 @@ fn Round.give_notice_if_due(edit self, last_holder: Team, presser: Team? = none)
   if has_changed_hands or (is_ambush and not @is_nose_to_nose) { @notice = notice_ticks }
 }
 
-// The bus drives on, and then takes one passenger aboard if it can.
-fn Round.drive(edit self, team: Team, is_close: Bool) {
-  edit bus = @bus_to_change(team)
-  bus.drive(@ledge, is_close: is_close)
-  index = @waiting.find_where(passenger => passenger.can_board(bus)) else return
-  bus.collect(@waiting.remove(index).fare())
+fn drive_and_pick_up(edit bus: Bus, ledge: Ledge, is_close: Bool, edit waiting: List<Passenger>) {
+  bus.drive(ledge, is_close: is_close)
+  index = waiting.find_where(passenger => passenger.can_board(bus)) else return
+  bus.collect(waiting.remove(index).fare())
 }
 
 // A bus waits until its rival is out of the way, so that the two never meet again.
-fn Round.rethread_if_due(edit self, team: Team) {
-  if not @bus(team).is_unpicked() or @unpicked_for < rethreading_ticks { return }
-  if @gap() <= -bus_length or @bus(team.rival()).has_arrived() { @bus_to_change(team).rethread() }
+fn Round.rethread_if_due(edit self) {
+  team = @unpicked_team() else return
+  is_clear = @gap() <= -bus_length or @bus(team.rival()).has_arrived()
+  if is_clear and @unpicked_for >= rethreading_ticks { @bus_to_change(team).rethread() }
 }
