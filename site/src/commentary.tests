@@ -26,7 +26,7 @@ test "the verdict speaks to a person who wins alone" {
 expect verdict(Contest(12, Seats {})) == "A tie, at 0 each"
 
 test "the scorecard gives a rethreaded bus's fares" {
-  contest = meadow().moments().pop() else panic("a race takes time")
+  contest = meadow().finish()
   expect scorecard(contest)[0]
     == ScoreLine { ledge: "Goat Meadow", red: "12", blue: "5 (unpicked)" }
 }
@@ -72,7 +72,7 @@ test "a countdown tells of a head start, if there is one, before the ledge's adv
   var contest = Contest(12, Seats {})
   var said: List<Text> = [remark(contest)]
   for _ in 0..3 {
-    contest = Race { red: [], blue: [], start: contest }.next_countdown()
+    contest = Race { start: contest }.next_countdown()
     said.push(remark(contest))
   }
 

@@ -1,27 +1,23 @@
 import ./contest { Seats }
-import ./racing { Race, meadow }
-import ./squeezing { faultless, laggard }
+import ./racing { Race, faultless, laggard, meadow }
 
-// The cues of the first round, in which blue presses just once, at this gap, and red never does.
-fn first_round(blue_ducks_at: Int?) -> List<Cue> {
-  var contest = Contest(12, Seats {}), cues = List<Cue>()
-  while not contest.round().is_over() {
-    before = copy contest
-    if blue_ducks_at is some(gap)
-        and contest.round().gap() < gap
-        and contest.round().blue.side == :front {
-      contest.press(:blue)
-    }
-
-    contest.tick()
-    cues += between(before, contest)
+// The cues of a race, as a page would get them that shows only every so many ticks.
+fn told_in_frames(moments: [Contest], frame_ticks: Int) -> List<Cue> {
+  var cues = List<Cue>()
+  for frame in 1..=(moments.size - 1) / frame_ticks {
+    cues += between(moments[(frame - 1) * frame_ticks], moments[frame * frame_ticks])
   }
 
   cues
 }
 
+// All that's told of Goat Meadow, if blue presses at these gaps and red never does.
+fn told_if_blue_ducks(gaps: List<Int>) -> List<Cue> {
+  told_in_frames(Race { leg: :meadow, timing: :gap, blue: gaps }.moments(), 1)
+}
+
 test "a head-on meeting is told in order, and each thing once" {
-  expect first_round(none).filter(cue => cue is not :boarded(_, _)) == [
+  expect told_if_blue_ducks([]).filter(cue => cue is not :boarded(_, _)) == [
     :counted, :counted, :set_off, :snagged(:red, 1), :snagged(:blue, 1), :hooted(:red),
     :unpicked(:blue, 4), :rethreaded(:blue), :snagged(:red, 3), :snagged(:blue, 2), :arrived(:red),
     :arrived(:blue),
@@ -29,10 +25,10 @@ test "a head-on meeting is told in order, and each thing once" {
 }
 
 test "only a late duck is a close shave, and one that earns a tip is told as that instead" {
-  expect first_round(3600).has(:ducked_late(:blue))
-  expect first_round(4000).filter(cue => cue is :ducked_late(_) | :tipped(_, _))
+  expect told_if_blue_ducks([3600]).has(:ducked_late(:blue))
+  expect told_if_blue_ducks([4000]).filter(cue => cue is :ducked_late(_) | :tipped(_, _))
     == [:tipped(:blue, 6)]
-  early = first_round(9000)
+  early = told_if_blue_ducks([9000])
   expect early.has(:plunged(:blue, :back)) and not early.has(:ducked_late(:blue))
 }
 
@@ -88,16 +84,6 @@ test "the gains and losses that are told add up to the fares aboard" (
     told = between(before, contest).sum(cue => fares_told(cue, team))
     expect bus.fares + told == contest.rounds[before.index].bus(team).fares
   }
-}
-
-// The cues of a race, as a page would get them that shows only every so many ticks.
-fn told_in_frames(moments: [Contest], frame_ticks: Int) -> List<Cue> {
-  var cues = List<Cue>()
-  for frame in 1..moments.size / frame_ticks {
-    cues += between(moments[(frame - 1) * frame_ticks], moments[frame * frame_ticks])
-  }
-
-  cues
 }
 
 test "a squeeze is told once, and not as a snag, at any frame rate" {

@@ -1,5 +1,6 @@
 import ./course { Leg }
 import ./ledge { Hazard, Ledge }
+import ./racing { ambushed_by_red }
 
 // With no red driver, nobody presses red's button.
 fn race(leg: Leg, red: Driver?, blue: Driver, seed: Int) -> Round {
@@ -99,16 +100,9 @@ test "a driver who has just pressed can't press again at once, even to save itse
   expect round.must_give_way(:blue) and not driver.presses(round, :blue, 1)
 }
 
-// Red's last press puts it on the side of the snagged blue bus, and the two stand nose to nose.
 test "a snagged driver ducks during a wait, if it's quick enough to notice" {
   driver = each(Driver.tack, Driver.bobbin)
-  var round = Leg.tangle.lay_out(12)
-  for ticks in 1..=1121 {
-    round.tick()
-    if [48, 515, 810].has(ticks) { round.press(:blue) }
-    if [379, 582, 1121].has(ticks) { round.press(:red) }
-  }
-
+  var round = ambushed_by_red()
   while round.may_yet_meet() {
     if driver.presses(round, :blue, 1) { round.press(:blue) }
     round.tick()

@@ -1,18 +1,14 @@
 // Whole races in pattern 12, in which a bus is unpicked.
 import ./bus { Team }
 import ./contest { delivered }
-import ./course { Leg }
-import ./racing { Race, meadow }
+import ./racing { Race, faultless, laggard, meadow }
 import ./round { Round }
-import ./squeezing { faultless, laggard }
 
 // The round after each tick from the one in which the bus is unpicked, and how long that lasts.
 fn from_unpicking(race: Race, team: Team) -> (List<Round>, Int) {
-  rounds = race.moments().map(it => copy it.round()).filter(it => it.bus(team).fate is not :intact)
+  rounds = race.rounds().filter(it => it.bus(team).fate is not :intact)
   (rounds, rounds.count(it => it.bus(team).is_unpicked()))
 }
-
-fn hands_off(leg: Leg) -> Race { Race { leg, red: [], blue: [] } }
 
 test "a bus is rethreaded where it was unpicked, a second later, and delivers what it then collects" {
   (rounds, wait) = from_unpicking(meadow(), :blue)
@@ -33,7 +29,7 @@ test "an unpicked bus's press changes nothing" {
 
 test "a tip is lost with the other fares" {
   race = meadow(blue: [25_900, 27_500])
-  expect race.moments().map(it => it.round().blue.fares).max() == 11
+  expect race.rounds().map(it => it.blue.fares).max() == 11
   expect race.end().blue.tipped() == 6 and race.deliveries() == (12, 5)
 }
 
@@ -48,19 +44,19 @@ test "a bus that's unpicked on the back sets off on the front, and squeezes by a
 }
 
 test "a bus squeezes by a rockfall because its rival has just been rethreaded close behind it" {
-  (rounds, wait) = from_unpicking(hands_off(:pocket), :blue)
+  (rounds, wait) = from_unpicking(Race { leg: :pocket }, :blue)
   squeeze = rounds.find_where(it => not it.red.squeezes.is_empty()) else panic("no squeeze")
   expect squeeze > wait and rounds[squeeze - 1].gap() > -7200
 }
 
 test "a bus waits to be rethreaded until a snagged rival is wholly past" {
-  (rounds, wait) = from_unpicking(hands_off(:summit), :red)
+  (rounds, wait) = from_unpicking(Race { leg: :summit }, :red)
   expect 330 <= wait < 350 and rounds[..wait].any(it => it.blue.stall > 0)
   expect rounds[wait].gap() <= -3600 < rounds[wait - 1].gap()
 }
 
 test "head starts make up for one good dare, if nobody presses again" {
-  var contest = meadow(blue: [25_900, 31_000]).moments().pop() else panic("a race takes time")
+  var contest = meadow(blue: [25_900, 31_000]).finish()
   while contest.phase != :over { contest.tick() }
   expect contest.rounds.map(round => delivered(round, :red)) == [12, 11, 3, 1, 6, 0]
   expect contest.rounds.map(round => delivered(round, :blue)) == [16, 1, 6, 4, 0, 4]

@@ -1,5 +1,6 @@
 import ./course { Leg }
 import ./ledge { middle }
+import ./racing { ambushed_by_red }
 
 fn open_road(uphill: Team, waiting: List<Passenger> = []) -> Round {
   Round(Ledge(), uphill, waiting)
@@ -102,19 +103,6 @@ test "a driver who loses right of way at the last instant has time to give way" 
 
 fn run(edit round: Round, ticks: Int) {
   for _ in 0..ticks { round.tick() }
-}
-
-// Red's last press puts it on the side of the snagged blue bus, which it's touching. Neither has
-// any stitch, and red is climbing.
-fn ambushed_by_red() -> Round {
-  var round = Leg.tangle.lay_out(12)
-  for ticks in 1..=1121 {
-    round.tick()
-    if [48, 515, 810].has(ticks) { round.press(:blue) }
-    if [379, 582, 1121].has(ticks) { round.press(:red) }
-  }
-
-  round
 }
 
 test "a snagged bus has 0.6 seconds to give way to a rival who comes through beside it" {

@@ -1,13 +1,7 @@
 // Whole races in pattern 12, in which the buses meet at an obstacle.
 import ./ledge { Ledge }
-import ./racing { Race }
+import ./racing { Race, faultless, laggard }
 import ./round { Round }
-
-// On Needle's Eye, this driver makes no mistake, and reaches the rockfall at 32,500 on the front.
-pub const faultless: List<Int> = [2500, 8500, 18_000, 24_000, 47_000, 53_500]
-
-// This one snags twice early on, and so is still passing under the other at that rockfall.
-pub const laggard: List<Int> = [8500, 38_000, 47_000, 53_500]
 
 test "a bus squeezes by a rockfall as its rival passes under it, and goes on when they part" {
   expect Race { red: faultless, blue: laggard }.deliveries() == (18, 2)
@@ -16,8 +10,8 @@ test "a bus squeezes by a rockfall as its rival passes under it, and goes on whe
 
 test "a bus that dives onto its rival to miss the rockfall is unpicked at once" {
   race = Race { red: (faultless + [32_000]).sorted(), blue: laggard }
-  dive = race.moments().first_where(it => it.round().red.holes.size == 5) else panic("no dive")
-  expect dive.round().red.is_unpicked()
+  dive = race.rounds().first_where(it => it.red.holes.size == 5) else panic("no dive")
+  expect dive.red.is_unpicked()
   expect race.deliveries() == (2, 2)
 }
 

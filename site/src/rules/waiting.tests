@@ -1,28 +1,19 @@
 // Presses that are made while the buses stand nose to nose.
 import ./bus { Team, bus_length }
-import ./course { Leg }
 import ./ledge { Ledge }
+import ./racing { Race }
 import ./round { Round }
 
-// Pattern 12's Goat Meadow after each tick. A press comes just after the tick that it names.
-fn moments(presses: [(Int, Team)]) -> List<Round> {
-  var round = Leg.meadow.lay_out(12), rounds = List<Round>()
-  while not round.is_over() {
-    rounds.push(round)
-    for (tick, team) in presses {
-      if tick == round.clock { round.press(team) }
-    }
-
-    round.tick()
-  }
-
-  rounds + [round]
-}
-
-// Red gives up right of way just before the meeting, and the buses wait from tick 946.
-fn after_red_yields(presses: List<(Int, Team)>) -> List<Round> {
-  dodges: List<(Int, Team)> = [(340, :red), (340, :blue), (550, :red), (584, :blue)]
-  moments(dodges + [(930, :red), (931, :red)] + presses)
+// Red gives up right of way just before the meeting, and the buses wait from tick 946. These
+// presses are added.
+fn after_red_yields(red: List<Int> = [], blue: List<Int> = [], first: Team = :red) -> List<Round> {
+  Race {
+    leg: :meadow,
+    timing: :ticks,
+    red: [340, 550, 930, 931] + red,
+    blue: [340, 584] + blue,
+    first,
+  }.rounds()
 }
 
 fn unpicking(rounds: [Round]) -> (Team, Int)? {
@@ -35,21 +26,21 @@ fn takings(rounds: [Round]) -> (Int, Int)? {
 }
 
 test "when both press in one frame of a wait, the bus that loses right of way has 0.6 seconds" {
-  (first, second) = each((Team.red, Team.blue), (Team.blue, Team.red))
-  rounds = after_red_yields([(1048, first), (1048, second)])
+  first = each(Team.red, Team.blue)
+  rounds = after_red_yields(red: [1048], blue: [1048], first: first)
   expect rounds.find_where(it => it.is_nose_to_nose) == 946
   expect rounds[946..1049].all(it => it.must_give_way(:red))
   expect rounds[1049..1169].all(it => it.is_nose_to_nose and it.must_give_way(:blue))
   expect unpicking(rounds) == (Team.blue, 1169)
 
-  ducked = after_red_yields([(1048, first), (1048, second), (1108, :blue)])
+  ducked = after_red_yields(red: [1048], blue: [1048, 1108], first: first)
   expect unpicking(ducked) is none and takings(ducked) == (5, 9)
 }
 
 test "a wait with no press in it runs out, and presses a tick apart begin a new one" {
-  expect unpicking(after_red_yields([])) == (Team.red, 1051)
-  expect takings(after_red_yields([])) == (3, 9)
-  expect unpicking(after_red_yields([(1048, :red), (1049, :blue)])) == (Team.blue, 1170)
+  expect unpicking(after_red_yields()) == (Team.red, 1051)
+  expect takings(after_red_yields()) == (3, 9)
+  expect unpicking(after_red_yields(red: [1048], blue: [1049])) == (Team.blue, 1170)
 }
 
 // Both come up to the meeting with a tick's worth of stitch. After that, whoever has right of way
