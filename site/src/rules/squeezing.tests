@@ -1,7 +1,6 @@
 // Whole races in pattern 12, in which the buses meet at an obstacle.
-import ./ledge { Ledge }
 import ./racing { Race, faultless, laggard }
-import ./round { Round }
+import ./stepping { over_a_knot }
 
 test "a bus squeezes by a rockfall as its rival passes under it, and goes on when they part" {
   expect Race { red: faultless, blue: laggard }.deliveries() == (18, 2)
@@ -32,20 +31,6 @@ test "a bus squeezes by a knot with its rival right overhead" {
   }
 
   expect race.deliveries() == (11, 7)
-}
-
-// Red dawdles on the front, over a knot that reaches from 17,800 to 22,200, until the buses are
-// this near. Blue will cross that knot on the front too.
-fn over_a_knot(gap: Int) -> Round {
-  var ledge = Ledge()
-  expect ledge.add_pair(20_000, :knot)
-  var round = Round(ledge, :red, [])
-  while round.gap() >= gap {
-    for _ in 0..2 { round.press(:red) }
-    round.tick()
-  }
-
-  round
 }
 
 // The buses close by 62 in a tick.
