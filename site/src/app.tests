@@ -1,5 +1,6 @@
 import test_tabs { BrowserTab, css, wait }
-import ./playing { Shade, open_menu, open_on_phone, seen_at }
+import ./canvas { Canvas, Shade }
+import ./playing { open_menu, open_on_phone }
 
 with test_tabs
 
@@ -65,7 +66,7 @@ fn queue_after_starting_again(tab: BrowserTab) -> List<Shade> {
   tab.click("Pause")
   tab.click("Start again")
   wait(200ms)
-  List.filled_by(10, stop => seen_at(tab, 3400 + 2100 * stop, 25.0))
+  List.filled_by(10, stop => Canvas(tab).seen_at(3400 + 2100 * stop, 25.0))
 }
 
 test "each match has a new layout, unless the address names one" {

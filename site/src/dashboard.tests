@@ -1,5 +1,6 @@
 import test_tabs { BrowserTab, css, role, wait }
-import ./playing { buttons, figures, open_game, open_menu, open_on_phone, seen_at }
+import ./canvas { Canvas }
+import ./playing { buttons, figures, open_game, open_menu, open_on_phone }
 
 with test_tabs
 
@@ -155,15 +156,16 @@ test "on an upright phone, a head start is told in full and the bus stands that 
   expect_fit(tab, 800)
 
   // A bus reaches 1.8 stitches each way, and red's thread would lie 4 above the middle of the road.
-  expect [700, 1800, 4200, 5300].map(place => seen_at(tab, place, 15.0, leg: :granny) == :red)
+  granny = Canvas(tab, leg: :granny)
+  expect [700, 1800, 4200, 5300].map(place => granny.seen_at(place, 15.0) == :red)
     == [false, true, true, false]
-  expect [200, 500, 800].all(place => seen_at(tab, place, 4.0, leg: :granny) == :pale)
+  expect [200, 500, 800].all(place => granny.seen_at(place, 4.0) == :pale)
 
   tab.click("Pause")
   tab.click("Start again")
   wait(200ms)
   expect tab.texts(role(:status)) == ["Dive under the rockfall, then pop up for the passengers."]
-  expect seen_at(tab, 0, 15.0) == :red and seen_at(tab, 2400, 15.0) != :red
+  expect Canvas(tab).seen_at(0, 15.0) == :red and Canvas(tab).seen_at(2400, 15.0) != :red
 }
 
 test "a computer driver's head start is told too, and fits a small screen" {

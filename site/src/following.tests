@@ -1,10 +1,8 @@
 // Plays a match on the page and by the rules alone, a frame at a time, so that a test knows where
 // on the canvas to look at any moment. The camera moves, as it does for most people.
-import test_tabs { BrowserTab, TestColor, css, open_blank_tab, wait }
+import test_tabs { BrowserTab, TestColor, open_blank_tab, wait }
 import ./art/camera { Shot }
-import ./art/layout { on_road }
-import ./art/point { Point }
-import ./playing { Shade, shade }
+import ./canvas { Canvas, Shade, shade }
 import ./rules/bus { Team }
 import ./rules/contest { Contest, Seats }
 import ./rules/round { Round }
@@ -14,7 +12,7 @@ pub table Device | width: Int | height: Int | pixel_ratio: F64 | narrowest_shot:
   phone          | 390        | 700         | 2.0              | 600.0
 }
 
-pub data Follower { tab: BrowserTab, device: Device, contest: Contest, shot: Shot, canvas: Point }
+pub data Follower { tab: BrowserTab, device: Device, contest: Contest, shot: Shot, canvas: Canvas }
 
 // Starts a match between friends, in pattern 12.
 pub fn Follower.new(device: Device = :laptop) -> Follower {
@@ -28,13 +26,8 @@ pub fn Follower.new(device: Device = :laptop) -> Follower {
     device,
     contest: Contest(12, Seats {}),
     shot: camera.title,
-    canvas: canvas_size(tab),
+    canvas: Canvas(tab, shot: camera.title),
   }
-}
-
-fn canvas_size(tab: BrowserTab) -> Point {
-  box = tab.bounding_box(css("canvas"))
-  Point(box.width, box.height)
 }
 
 pub fn Follower.round(self) -> read Round { @contest.round() }
@@ -72,15 +65,12 @@ fn Follower.work_out_frame(edit self) {
 
 fn Follower.let_page_run(edit self, frames: Int) {
   wait(100ms * frames)
-  @canvas = canvas_size(@tab)
+  @canvas = Canvas(@tab, leg: @contest.leg(), shot: @shot)
 }
 
 // The colour this far along the ledge behind a bus, and this high above the middle of the road.
 pub fn Follower.colour_behind(self, team: Team, distance: Int, height: F64) -> TestColor {
-  place = team.place_after(@round().bus(team).travelled - distance)
-  at = on_road(@contest.leg(), place).moved(0.0, -height)
-  (scale, corner) = (@shot.scale(@canvas), @shot.corner(@canvas))
-  @tab.color_at(css("canvas"), (at.x - corner.x) * scale, (at.y - corner.y) * scale)
+  @canvas.colour_at(team.place_after(@round().bus(team).travelled - distance), height)
 }
 
 pub fn Follower.seen_behind(self, team: Team, distance: Int, height: F64) -> Shade {

@@ -2,24 +2,23 @@ import test_tabs { BrowserTab, becomes_true, css, role, wait }
 import ./art/camera
 import ./art/layout { hairpin, on_road }
 import ./art/point { Point }
-import ./playing { Shade, buttons, colour_on_cloth, figures, open_game, seen_at, shade }
+import ./canvas { Canvas, Shade }
+import ./playing { buttons, figures, open_game }
 import ./rules/course { Leg }
 
 with test_tabs
 
-fn seen_in_sampler(tab: BrowserTab, at: Point) -> Shade {
-  shade(colour_on_cloth(tab, camera.whole_sampler, at))
-}
+fn sampler_on(tab: BrowserTab) -> Canvas { Canvas(tab, shot: camera.whole_sampler) }
 
 // Reads back a line of so many letters in cross stitch, which is centred on a point.
-fn words_at(tab: BrowserTab, count: Int, centre: Point, size: F64, thread: Shade) -> Text {
+fn words_at(sampler: Canvas, count: Int, centre: Point, size: F64, thread: Shade) -> Text {
   var words = ""
   for index in 0..count {
     var crosses = ""
     for row in -3..=3 {
       for column in -2..=2 {
         at = centre.moved(F64(6 * index - 3 * (count - 1) + column) * size, F64(row) * size)
-        crosses.add(if seen_in_sampler(tab, at) == thread { "#" } else { "." })
+        crosses.add(if sampler.seen_on_cloth(at) == thread { "#" } else { "." })
       }
 
       crosses.add(" ")
@@ -53,18 +52,18 @@ table letter(crosses: Str) -> Str {
   else                                        => "?"
 }
 
-fn names_at_foot(tab: BrowserTab, blue_letters: Int) -> List<Text> {
+fn names_at_foot(sampler: Canvas, blue_letters: Int) -> List<Text> {
   [
-    words_at(tab, 7, Point(310.0, 1790.0), 6.5, :red),
-    words_at(tab, blue_letters, Point(1130.0, 1790.0), 6.5, :blue),
+    words_at(sampler, 7, Point(310.0, 1790.0), 6.5, :red),
+    words_at(sampler, blue_letters, Point(1130.0, 1790.0), 6.5, :blue),
   ]
 }
 
 // Red's total and blue's, each with a star if it's under a crown.
-fn totals_at_foot(tab: BrowserTab) -> List<Text> {
+fn totals_at_foot(sampler: Canvas) -> List<Text> {
   [(610.0, Shade.red), (830.0, Shade.blue)].map(((x, thread)) => {
-    crown = if seen_in_sampler(tab, Point(x, 1744.0)) == :gold { "*" } else { "" }
-    words_at(tab, 2, Point(x, 1790.0), 9.0, thread) + crown
+    crown = if sampler.seen_on_cloth(Point(x, 1744.0)) == :gold { "*" } else { "" }
+    words_at(sampler, 2, Point(x, 1790.0), 9.0, thread) + crown
   })
 }
 
@@ -110,10 +109,11 @@ test "a bus that finishes on the back comes up, and a tied match has no crown" {
   wait(300ms)
   expect tab.texts(role(:status)) == ["Red delivers 8 fares, and Blue 2."]
   expect buttons(tab)[1] == "Blue Pop up L"
-  expect [-1200, 1200].map(place => seen_at(tab, place, 15.0)) == [:blue, :blue]
+  expect [-1200, 1200].map(place => Canvas(tab).seen_at(place, 15.0)) == [:blue, :blue]
 
   play_out(tab)
-  expect tab.texts(css("h2")) == ["A tie, at 24 each"] and totals_at_foot(tab) == ["24", "24"]
+  expect tab.texts(css("h2")) == ["A tie, at 24 each"]
+    and totals_at_foot(sampler_on(tab)) == ["24", "24"]
 }
 
 test "a tied ledge's hairpin is gold, and the sampler's foot crowns the winner and names the buses" {
@@ -122,9 +122,10 @@ test "a tied ledge's hairpin is gold, and the sampler's foot crowns the winner a
   tab.press("a")
   play_out(tab)
   expect tab.texts(css("tbody tr"))[0] == "Goat Meadow 4 4 (unpicked)"
-  expect seen_in_sampler(tab, hairpin(:meadow)[10]) == :gold
-  expect tab.texts(css("h2")) == ["Red wins, 23 to 21"] and totals_at_foot(tab) == ["23*", "21"]
-  expect names_at_foot(tab, 8) == ["RED BUS", "BLUE BUS"]
+  sampler = sampler_on(tab)
+  expect sampler.seen_on_cloth(hairpin(:meadow)[10]) == :gold
+  expect tab.texts(css("h2")) == ["Red wins, 23 to 21"] and totals_at_foot(sampler) == ["23*", "21"]
+  expect names_at_foot(sampler, 8) == ["RED BUS", "BLUE BUS"]
 }
 
 test "the verdict, the scorecard and the sampler's foot name a computer driver" {
@@ -133,7 +134,7 @@ test "the verdict, the scorecard and the sampler's foot name a computer driver" 
   play_out(tab)
   expect tab.texts(css("h2")) == ["Mr Tack wins, 90 to 33"]
   expect tab.texts(css("thead th")) == ["Ledge", "You", "Mr Tack"]
-  expect names_at_foot(tab, 7) == ["RED BUS", "MR TACK"]
+  expect names_at_foot(sampler_on(tab), 7) == ["RED BUS", "MR TACK"]
 }
 
 // The tenths of a second between presses, with which both dodge the first ledge's rockfalls, and
@@ -172,11 +173,12 @@ test "a whole match ends in a sampler and a scorecard, and then another can begi
     "Needle's Eye 0 (unpicked) 4",
   ]
   expect tab.texts(css("h2")) == ["Blue wins, 31 to 29"]
-  bends = Leg.all[..5].map(leg => seen_in_sampler(tab, hairpin(leg)[10]))
+  sampler = sampler_on(tab)
+  bends = Leg.all[..5].map(leg => sampler.seen_on_cloth(hairpin(leg)[10]))
   expect bends == [:blue, :red, :blue, :blue, :red]
-  expect words_at(tab, 1, on_road(:pocket, 56_000).moved(0.0, -80.0), 5.2, :red) == "3"
-  expect words_at(tab, 1, on_road(:granny, 0).moved(0.0, -80.0), 5.2, :blue) == "1"
-  expect totals_at_foot(tab) == ["29", "31*"]
+  expect words_at(sampler, 1, on_road(:pocket, 56_000).moved(0.0, -80.0), 5.2, :red) == "3"
+  expect words_at(sampler, 1, on_road(:granny, 0).moved(0.0, -80.0), 5.2, :blue) == "1"
+  expect totals_at_foot(sampler) == ["29", "31*"]
 
   // The browser encodes the picture in real time, so only the test's own limit can bound this wait.
   tab.click("Save the sampler")
@@ -194,7 +196,7 @@ test "a whole match ends in a sampler and a scorecard, and then another can begi
 
   // Each bus reaches 1.8 stitches from its own end.
   wait(200ms)
-  expect [-1200, 1200, 54_800, 57_200].map(place => seen_at(tab, place, 15.0))
+  expect [-1200, 1200, 54_800, 57_200].map(place => Canvas(tab).seen_at(place, 15.0))
     == [:red, :red, :blue, :blue]
 }
 

@@ -1,86 +1,71 @@
 import test_tabs { wait }
-import ./playing { figures, open_game, pennant_at, seen_at }
+import ./canvas { Canvas }
+import ./playing { figures, open_game }
 
 with test_tabs
 
 // After 1.5 seconds of driving a bus has come about 8,200, or 7,900 if it dived at the start.
 test "a bus and its thread show on the front, and vanish under the linen at a press" {
   tab = open_game()
+  canvas = Canvas(tab)
   wait(2400ms)
   tab.press("a")
   wait(1300ms)
-  expect seen_at(tab, 4000, 4.0) == :pale and seen_at(tab, 7800, 14.0) != :red
-  expect seen_at(tab, 52_000, -4.0) == :blue and seen_at(tab, 47_800, 14.0) == :blue
+  expect canvas.seen_at(4000, 4.0) == :pale and canvas.seen_at(7800, 14.0) != :red
+  expect canvas.seen_at(52_000, -4.0) == :blue and canvas.seen_at(47_800, 14.0) == :blue
   tab.press("a")
   wait(200ms)
-  expect seen_at(tab, 8800, 14.0) == :red
+  expect canvas.seen_at(8800, 14.0) == :red
 }
 
 test "rockfalls and passengers are drawn where they are, and a passenger goes on boarding" {
   tab = open_game()
+  canvas = Canvas(tab)
   wait(500ms)
-  expect [12_246, 43_754].map(place => seen_at(tab, place, 10.0)) == [:dark, :dark]
-  expect [3400, 9700, 28_000, 52_600].map(place => seen_at(tab, place, 22.0))
+  expect [12_246, 43_754].map(place => canvas.seen_at(place, 10.0)) == [:dark, :dark]
+  expect [3400, 9700, 28_000, 52_600].map(place => canvas.seen_at(place, 22.0))
     == [:blue, :red, :gold, :red]
   wait(5500ms)
-  expect [3400, 9700].map(place => seen_at(tab, place, 22.0)) == [:blue, :pale]
+  expect [3400, 9700].map(place => canvas.seen_at(place, 22.0)) == [:blue, :pale]
 }
 
 test "the second ledge shows its knots through the linen" {
   set_time_limit(120s)
   tab = open_game()
   wait(16s)
-  expect [18_382, 37_618].map(place => seen_at(tab, place, 19.0, leg: :granny))
+  expect [18_382, 37_618].map(place => Canvas(tab, leg: :granny).seen_at(place, 19.0))
     == [:purple, :purple]
-}
-
-// The buses stand still while they're snagged on the first rockfalls, from about 3.9 to 4.5
-// seconds.
-test "the bus with right of way flies gold, and the other is warned only on the same side" {
-  tab = open_game()
-  wait(4200ms)
-  expect pennant_at(tab, 9000) == :gold and pennant_at(tab, 46_500) == :dark
-  tab.press("l")
-  wait(100ms)
-  expect pennant_at(tab, 9000) == :gold and pennant_at(tab, 46_500) == :pale
-}
-
-test "the gold goes over to the other bus as soon as its stitch is the longer" {
-  tab = open_game()
-  wait(2400ms)
-  tab.press("a")
-  tab.press("a")
-  wait(1300ms)
-  expect pennant_at(tab, 5000) == :dark and pennant_at(tab, 50_000) == :gold
-  expect seen_at(tab, 4000, 9.0) != :gold and seen_at(tab, 52_000, 1.0) == :gold
 }
 
 test "a rival chosen from the menu drives blue, and dives under the first rockfall" {
   tab = open_game(rival: "Mme Bobbin")
+  canvas = Canvas(tab)
   wait(5600ms)
-  expect seen_at(tab, 50_000, -4.0) == :blue and seen_at(tab, 45_300, -4.0) != :blue
+  expect canvas.seen_at(50_000, -4.0) == :blue and canvas.seen_at(45_300, -4.0) != :blue
 }
 
 test "a snag leaves a gap in the thread" {
   tab = open_game()
+  canvas = Canvas(tab)
   wait(6s)
-  expect seen_at(tab, 8500, 4.0) == :red and seen_at(tab, 10_060, 4.0) == :pale
+  expect canvas.seen_at(8500, 4.0) == :red and canvas.seen_at(10_060, 4.0) == :pale
 }
 
 // With nobody pressing, blue is unpicked at 29,800 after about 7.1 seconds.
 test "an unpicked bus bursts into fluff, and leaves only its outline until it's rethreaded" {
   set_time_limit(120s)
   tab = open_game()
+  canvas = Canvas(tab)
   wait(7600ms)
   air = List.filled_by(80, i => 26_000 + 100 * i)
-  expect air.count(place => seen_at(tab, place, 66.0) == :blue) >= 3
+  expect air.count(place => canvas.seen_at(place, 66.0) == :blue) >= 3
   wait(500ms)
-  expect seen_at(tab, 30_000, 14.0) != :blue
+  expect canvas.seen_at(30_000, 14.0) != :blue
   wait(300ms)
-  expect seen_at(tab, 30_000, 14.0) == :blue
+  expect canvas.seen_at(30_000, 14.0) == :blue
   wait(2700ms)
-  expect air.count(place => seen_at(tab, place, 66.0) == :blue) == 0
-  expect seen_at(tab, 29_800, 23.0) == :pale
+  expect air.count(place => canvas.seen_at(place, 66.0) == :blue) == 0
+  expect canvas.seen_at(29_800, 23.0) == :pale
 }
 
 // The buses are 1.1 seconds from meeting, and in a tenth of a second each comes about 650.

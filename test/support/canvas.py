@@ -4,7 +4,7 @@ RIGHT_OF_WAY, GIVE_WAY = PENNANTS = "RIGHT OF WAY", "GIVE WAY!"
 
 
 def shade(colour):
-    """These are the shades of site/src/playing.tests."""
+    """These are the shades of site/src/canvas.tests."""
     r, g, b = colour
     if r > 2 * g:
         return "red"

@@ -1,6 +1,6 @@
 import test_tabs
+import ../canvas { tint }
 import ../following { Follower }
-import ../playing { tint }
 import ../rules/bus { Team }
 
 with test_tabs

@@ -1,6 +1,8 @@
-import test_tabs { css, role }
+import test_tabs { css, role, wait }
+import ../canvas { Canvas }
 import ../commentary { colour_name }
 import ../following { Device, Follower }
+import ../playing { open_game }
 import ../rules/bus { Team, bus_length }
 import ../rules/ledge { ledge_length }
 
@@ -8,20 +10,25 @@ with test_tabs
 
 type Sign = gold_pennant | dark_pennant | crown
 
-// This looks on the side of the bus that's away from its rival.
-fn signs_over(game: Follower, team: Team) -> List<Sign> {
+// What flies over a bus at this place. It streams to the left if `away` is -1, and right if it's 1.
+fn signs_at(canvas: Canvas, place: Int, away: Int) -> List<Sign> {
   var signs = List<Sign>()
-  growth = enlargement(game.shot.view(game.canvas, 1.0))
-  away = if game.round().gap() >= 0 { 1 } else { -1 }
-  hem = [500, 1000, 1500].map(out => game.seen_behind(team, away * out, 60.0 + 3.5 * growth))
+  growth = enlargement(canvas.shot.view(canvas.size, 1.0))
+  hem = [500, 1000, 1500].map(out => canvas.seen_at(place + away * out, 60.0 + 3.5 * growth))
   if hem.all(shade => shade == :gold) { signs.push(:gold_pennant) }
   if hem.all(shade => shade == :dark) { signs.push(:dark_pennant) }
-  to_crown = away * (850.0 * growth).to_int_clamped()
-  if [31.0, 36.0].any(height => game.seen_behind(team, to_crown, 60.0 + height * growth) == :gold) {
+  crown_at = place + away * (850.0 * growth).to_int_clamped()
+  if [31.0, 36.0].any(height => canvas.seen_at(crown_at, 60.0 + height * growth) == :gold) {
     signs.push(:crown)
   }
 
   signs
+}
+
+// This looks on the side of the bus that's away from its rival.
+fn signs_over(game: Follower, team: Team) -> List<Sign> {
+  is_on_the_left = (team == :red) == (game.round().gap() >= 0)
+  signs_at(game.canvas, game.round().bus(team).place(), if is_on_the_left { -1 } else { 1 })
 }
 
 // Whether each end of a bus's stitch is laid on gold, as far as they aren't hidden by the bus, a
@@ -45,6 +52,34 @@ fn expect_right_of_way(game: Follower, holder: Team, is_rival_warned: Bool = tru
   expect not gilding(game, holder).has(false) and not gilding(game, holder.rival()).has(true)
   expect game.tab.has_text(role(:status), "{colour_name(holder)} has right of way")
   expect game.tab.count(css(".gilded")) == 1 and game.tab.count(css(".{holder.name} .gilded")) == 1
+}
+
+// The buses stand still while they're snagged on the first rockfalls, from about 3.9 to 4.5
+// seconds.
+test "the bus with right of way flies gold, and the other is warned only on the same side" {
+  tab = open_game()
+  wait(4200ms)
+  canvas = Canvas(tab)
+  expect signs_at(canvas, 10_060, -1) == [:gold_pennant, :crown]
+  expect signs_at(canvas, 45_940, 1) == [:dark_pennant]
+  tab.press("l")
+  wait(100ms)
+  expect signs_at(canvas, 10_060, -1) == [:gold_pennant, :crown]
+    and signs_at(canvas, 45_940, 1) == []
+  expect [64.0, 72.0, 80.0].all(height => canvas.seen_at(46_500, height) is not :gold | :dark)
+}
+
+// Red has then come about 8,400, and blue 8,900.
+test "the gold goes over to the other bus as soon as its stitch is the longer" {
+  tab = open_game()
+  wait(2400ms)
+  tab.press("a")
+  tab.press("a")
+  wait(1300ms)
+  canvas = Canvas(tab)
+  expect signs_at(canvas, 8400, -1) == [:dark_pennant]
+  expect signs_at(canvas, 47_100, 1) == [:gold_pennant, :crown]
+  expect canvas.seen_at(4000, 9.0) != :gold and canvas.seen_at(52_000, 1.0) == :gold
 }
 
 // Nobody presses, so the bus that's climbing has right of way, apart from a moment when a head

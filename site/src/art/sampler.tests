@@ -1,13 +1,13 @@
 import test_tabs { TestColor }
+import ../canvas { Shade, shade, tint }
 import ../following { Follower }
-import ../playing { Shade, colour_on_cloth, shade, tint }
 import ./camera
 
 with test_tabs
 
 fn thread_at(game: Follower, leg: Leg, team: Team, travelled: Int) -> TestColor {
   lane = if team == :red { -4.0 } else { 4.0 }
-  colour_on_cloth(game.tab, game.shot, on_road(leg, team.place_after(travelled)).moved(0.0, lane))
+  game.canvas.colour_on_cloth(on_road(leg, team.place_after(travelled)).moved(0.0, lane))
 }
 
 // The bus that's going downhill is on the back from about 25,500 to 29,500, and the other never is.

@@ -1,6 +1,6 @@
 import test_tabs
+import ../canvas { Shade }
 import ../following { Follower }
-import ../playing { Shade }
 
 with test_tabs
 
