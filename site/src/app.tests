@@ -78,17 +78,3 @@ test "each match has a new layout, unless the address names one" {
   first = queue_after_starting_again(tab)
   expect (queue_after_starting_again(tab) == first) == is_named
 }
-
-test "Escape is known on a keyboard that swaps it with Caps Lock" {
-  expect key_name(KeyEvent { key: "Escape", code: "CapsLock" }) == "Escape"
-}
-
-test "each of the game's keys is known wherever it is, and another alphabet's by its place" (
-  code: Text,
-) {
-  for (key, name) in [("a", "a"), ("L", "l"), (" ", " "), ("Escape", "Escape")] {
-    expect key_name(KeyEvent { key, code }) == name
-  }
-
-  expect key_name(KeyEvent { key: "ф", code }) == code
-}

@@ -1,10 +1,11 @@
 // The tray under a race: a button for each bus, with its figures, and the commentary.
+import browser
 import icons { Icon }
 import ./commentary { colour_name }
+import ./controls
 import ./game
 import ./rules/bus { Team }
 import ./rules/course { Leg }
-import ./strokes
 
 pub view Dashboard() {
   <section class="dashboard tray">
@@ -39,23 +40,19 @@ view Cab(team: Team) {
   </div>
 }
 
-// It acts as soon as it's pressed, since waiting for a click would be too late. A click that has no
-// press, as from a screen reader, still counts.
 view DiveButton(team: Team, label: Str) {
   live is_computer = game.contest.seats.driver(team) is not none
-  live key_name = if game.is_solo { "Space" } else if team == :red { "A" } else { "L" }
 
   <button
     class="patch"
     data-dives
     disabled={@is_computer}
-    on.pointerdown={if event.button == 0 and not @is_computer { game.press(team) }}
-    on.mousedown={if strokes.is_second_button(event) and not @is_computer { game.press(team) }}
-    on.click={if event.click_count == 0 { game.press(team) }}
+    on.mount={controls.make_pad(element, :button(team))}
+    on.click={controls.hear_dive_click(event, team)}
   >
     {commentary.driver_name(game.contest, team)}
     <small>
-      if @is_computer { "computer" } else { "{label} " <kbd>{@key_name}</kbd> }
+      if @is_computer { "computer" } else { "{label} " <kbd>{controls.key_for(team)}</kbd> }
     </small>
   </button>
 }

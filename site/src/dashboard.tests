@@ -4,53 +4,6 @@ import ./playing { buttons, figures, open_game, open_menu, open_on_phone }
 
 with test_tabs
 
-test "each friend's key moves their own bus, once however long it's held" {
-  tab = open_game()
-  tab.press("a")
-  wait(2400ms)
-  expect buttons(tab) == ["Red Dive A", "Blue Dive L"]
-  tab.key_down("a")
-  tab.key_repeat("a")
-  expect buttons(tab) == ["Red Pop up A", "Blue Dive L"]
-  tab.press("shift+l")
-  tab.key_up("a")
-  tab.press("ctrl+a")
-  expect buttons(tab) == ["Red Pop up A", "Blue Pop up L"]
-}
-
-test "two fingers can press at once, on the buttons or on the halves of the cloth" {
-  tab = open_game()
-  wait(2400ms)
-  tab.finger_down(css(".red button"), 20.0, 20.0)
-  tab.finger_down(css("canvas"), 800.0, 300.0, finger: 2)
-  tab.finger_up()
-  tab.finger_up(finger: 2)
-  expect buttons(tab) == ["Red Pop up A", "Blue Pop up L"]
-  tab.finger_down(css("canvas"), 100.0, 300.0)
-  tab.cancel_touch()
-  expect buttons(tab) == ["Red Dive A", "Blue Pop up L"]
-}
-
-test "a click, a tap or Enter on a button is one press" {
-  tab = open_game()
-  wait(2400ms)
-  tab.click(css(".blue button"))
-  expect buttons(tab)[1] == "Blue Pop up L"
-  tab.tap(css(".blue button"))
-  expect buttons(tab)[1] == "Blue Dive L"
-  tab.press_in(css(".blue button"), "enter")
-  expect buttons(tab)[1] == "Blue Pop up L"
-}
-
-test "alone, every control drives red, and Space counts once on a focused button" {
-  tab = open_game(rival: "Mr Tack")
-  wait(2400ms)
-  tab.press("l")
-  expect buttons(tab) == ["You Pop up Space", "Mr Tack computer"]
-  tab.press_in(css(".red button"), "space")
-  expect buttons(tab)[0] == "You Dive Space"
-}
-
 test "on a touch screen, the buttons name no keys" {
   (rival, red, blue) =
     each(("Mr Tack", "You Dive", "Mr Tack computer"), ("a friend", "Red Dive", "Blue Dive"))

@@ -1,17 +1,13 @@
 import widgets/dialog
+import ./controls
 import ./game
-
-// A key that was down when the race paused mustn't set it going again.
-fn ignore_if_held(event: KeyEvent) {
-  if event.repeat and event.key != "Tab" { event.prevent_default() }
-}
 
 pub view PauseDialog() {
   <dialog.Dialog
     class="pause"
     aria-label="Paused"
     on.close={game.resume()}
-    on.keydown={ignore_if_held(event)}
+    on.keydown={controls.ignore_held_key(event)}
   >
     <h2>"Needle parked"</h2>
     <button class="patch" autofocus on.click={game.resume()}>"Carry on"</button>

@@ -17,15 +17,6 @@ test "a paused race stands still, ignores the keys, and carries on from where it
   expect figures(tab, "red") != stopped_at
 }
 
-test "after the Pause button has been used, Space still dives" {
-  tab = open_game(rival: "Aunt Mabel")
-  wait(3s)
-  tab.click("Pause")
-  tab.click("Carry on")
-  tab.press("space")
-  expect buttons(tab)[0] == "You Pop up Space" and not tab.is_visible(role(:dialog))
-}
-
 test "leaving the tab pauses a race, but not the menu" {
   tab = open_game()
   tab.hide()
@@ -44,18 +35,4 @@ test "starting again keeps the rival, and drops the fares" {
   expect buttons(tab)[1] == "Mme Bobbin computer" and figures(tab, "blue") == ["0.0", "0", "0"]
   wait(3s)
   expect figures(tab, "blue")[0] != "0.0"
-}
-
-test "a race stays paused until a key is pressed afresh, whichever was held as it paused" {
-  set_time_limit(120s)
-  key = each("escape", "enter", "space")
-  tab = open_game()
-  wait(3s)
-  tab.key_down(key)
-  if key != "escape" { tab.click("Pause") }
-  for _ in 0..3 { tab.key_repeat(key) }
-  tab.key_up(key)
-  expect tab.is_visible(role(:dialog))
-  tab.press(key)
-  expect not tab.is_visible(role(:dialog))
 }

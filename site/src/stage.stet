@@ -6,11 +6,11 @@ import ./art/needle { Pen }
 import ./art/point { Point }
 import ./art/scene { Scene }
 import ./art/workbox { Workbox }
+import ./controls
 import ./game
 import ./rules/contest { Contest }
 import ./rules/cues
 import ./sound
-import ./strokes
 
 // After a longer hitch than this, the game slows down and doesn't jump ahead.
 const longest_frame_ms = 100.0
@@ -22,14 +22,11 @@ pub view Stage() {
   <canvas
     role="img"
     aria-label="Two buses on an embroidered mountain road"
-    on.pointerdown={if event.button == 0 { press_half(event) }}
-    on.mousedown={if strokes.is_second_button(event) { press_half(event) }}
-    on.mount={await run(element)}
+    on.mount={
+      controls.make_pad(element, :cloth)
+      await run(element)
+    }
   ></canvas>
-}
-
-fn press_half(event: PointerEvent) {
-  game.press(if event.x < event.width / 2.0 { :red } else { :blue })
 }
 
 fn run(canvas: HTMLCanvasElement) {
