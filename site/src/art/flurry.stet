@@ -28,32 +28,49 @@ pub type Flurry { wisps: List<Wisp> }
 pub fn Flurry.new() -> Flurry { Flurry { wisps: [] } }
 
 // Words about one bus, and how high above the road they go if there's room.
-data Cry { team: Team, text: Text, height: F64 = -62.0, size: F64 = 28.0, lifetime: F64 = 1.1 }
+data Cry { team: Team, text: Text, height: F64, size: F64 = 28.0, lifetime: F64 = 1.1 }
 
+// A height is that of the foot of the words as they appear. So those below the road have to allow
+// for their own letters, and for rising, if they're to clear the threads or the bands' figures.
+const below_the_road = -62.0
 const below_the_bands = -80.0
 
+// "Unpicked!" is so large that it has to start lower, to keep off the road and the bus's remains.
+const well_below_the_road = -92.0
+
+// This clears the luggage on a bus's roof.
+const above_the_bus = 68.0
+
+// Words that are this much higher than a passenger's fare stay clear of it as it rises.
+const room_for_a_fare = 38.0
+
 fn cry_for(cue: Cue, view: View) -> Cry? {
-  aloft = pennants.headroom(view)
+  above_the_pennants = pennants.headroom(view)
   match cue {
     :ducked_late(team) => Cry { team, text: "Phew!", height: below_the_bands }
     :tipped(team, fares) => Cry { team, text: "Phew! +{fares}", height: below_the_bands }
     :boarded(team, fares) => Cry {
       team,
       text: "+{fares}",
-      height: aloft,
+      height: above_the_pennants,
       size: 22.0,
       lifetime: 0.6,
     }
-    :snagged(team, lost) => Cry { team, text: loss("Snagged!", lost) }
-    :squeezed(team) => Cry { team, text: "Squeezed by!", height: aloft + 38.0 }
+    :snagged(team, lost) => Cry { team, text: loss("Snagged!", lost), height: below_the_road }
+    :squeezed(team) => Cry {
+      team,
+      text: "Squeezed by!",
+      height: above_the_pennants + room_for_a_fare,
+    }
     :unpicked(team, lost) => Cry {
       team,
       text: loss("Unpicked!", lost),
-      height: -92.0,
+      height: well_below_the_road,
       size: 46.0,
       lifetime: 2.0,
     }
-    :rethreaded(team) => Cry { team, text: "Rethreaded!", height: 68.0 }
+    // No pennant flies after an unpicking.
+    :rethreaded(team) => Cry { team, text: "Rethreaded!", height: above_the_bus }
     :counted | :set_off | :plunged(_, _) | :hooted(_) | :arrived(_) | :finished => none
   }
 }

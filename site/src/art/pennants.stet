@@ -11,6 +11,11 @@ import ./patch { placed }
 import ./point { Point, shape }
 import ./thread
 
+table Pennant  | words: Str     | cloth: Floss           | letters: Floss {
+  right_of_way | "RIGHT OF WAY" | floss.gold.lighter(10) | floss.ink
+  give_way     | "GIVE WAY!"    | floss.ink              | floss.snow
+}
+
 // A pennant's lower edge is this high above the road. Its other sizes grow on a small screen.
 const hem_height = 60.0
 const length = 128.0
@@ -22,7 +27,8 @@ fn enlargement(view: View) -> F64 { view.legible(letter_size) / letter_size }
 
 fn pole_height(view: View) -> F64 { hem_height + 2.0 + breadth * enlargement(view) }
 
-// Nothing that's drawn this high above the road hides a pennant or the crown.
+// The pennants and the crown cover whatever they fly over, but don't reach this high above the
+// road.
 pub fn headroom(view: View) -> F64 { pole_height(view) + 26.0 * enlargement(view) }
 
 // The stitch that has right of way is laid on gold, whichever side of the cloth it's on.
@@ -40,31 +46,29 @@ pub fn draw(pen: Pen, leg: Leg, round: Round, view: View) {
   // On any ledge and at any distance, the pennants fly for as long as the buses may yet meet.
   spec loser = round.right_of_way().rival()
   claim if round.may_yet_meet() {
-    fly(leg: leg, bus: round.bus(loser.rival()), words: "RIGHT OF WAY") called and crown called
+    fly(leg: leg, bus: round.bus(loser.rival()), pennant: :right_of_way) called and crown called
   }
 
   claim if round.must_give_way(loser) {
-    fly(leg: leg, bus: round.bus(loser), words: "GIVE WAY!") called
+    fly(leg: leg, bus: round.bus(loser), pennant: :give_way) called
   }
 
   // A pennant never says what isn't so.
-  claim before fly(_, _, bus, rival, words, _, _, _) {
+  claim before fly(_, pennant, _, bus, rival, _) {
     rival == round.bus(bus.team.rival())
-      and ((words == "RIGHT OF WAY" and round.right_of_way() == bus.team)
-        or (words == "GIVE WAY!" and round.must_give_way(bus.team)))
+      and ((pennant.words == "RIGHT OF WAY" and round.right_of_way() == bus.team)
+        or (pennant.words == "GIVE WAY!" and round.must_give_way(bus.team)))
   }
 
   if not round.may_yet_meet() { return }
   (holder, other) = (round.bus(round.right_of_way()), round.bus(round.right_of_way().rival()))
-  fly(pen, leg, holder, other, "RIGHT OF WAY", floss.gold.lighter(10), floss.ink, view)
+  fly(pen, :right_of_way, leg, holder, other, view)
   placed(pen, crown_place(leg, holder, other, view), () => {
     pen.scale(enlargement(view), enlargement(view))
     crown(pen)
   })
 
-  if round.must_give_way(other.team) {
-    fly(pen, leg, other, holder, "GIVE WAY!", floss.ink, floss.snow, view)
-  }
+  if round.must_give_way(other.team) { fly(pen, :give_way, leg, other, holder, view) }
 }
 
 // A pennant streams out from its hoist, to the left if `outward` is -1 and to the right if it's 1.
@@ -93,16 +97,7 @@ fn crown_place(leg: Leg, bus: Bus, rival: Bus, view: View) -> Point {
   Point(hoist + out * outward * enlargement(view), foot.y - pole_height(view))
 }
 
-fn fly(
-  pen: Pen,
-  leg: Leg,
-  bus: Bus,
-  rival: Bus,
-  words: Str,
-  cloth: Floss,
-  letters: Floss,
-  view: View,
-) {
+fn fly(pen: Pen, pennant: Pennant, leg: Leg, bus: Bus, rival: Bus, view: View) {
   foot = on_road(leg, bus.place())
   pole = (foot.moved(0.0, -46.0), foot.moved(0.0, -pole_height(view)))
   needle.sew(pen, [pole], floss.of_team(bus.team), 3.0 * enlargement(view))
@@ -115,13 +110,13 @@ fn fly(
   placed(pen, Point(hoist, foot.y - hem_height), () => {
     pen.scale(enlargement(view), enlargement(view))
     needle.trace_outline(pen, outline)
-    pen.fill_style = cloth.css()
+    pen.fill_style = pennant.cloth.css()
     pen.fill()
-    needle.back_stitch(pen, outline, cloth.darker(18), 1.6)
+    needle.back_stitch(pen, outline, pennant.cloth.darker(18), 1.6)
     pen.font = "bold {letter_size}px Georgia, serif"
     pen.text_align = :center
-    pen.fill_style = letters.css()
-    pen.fill_text(words, 61.0 * outward, flutter / 2.0 - 7.0, 106)
+    pen.fill_style = pennant.letters.css()
+    pen.fill_text(pennant.words, 61.0 * outward, flutter / 2.0 - 7.0, 106)
   })
 }
 
