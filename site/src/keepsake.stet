@@ -4,8 +4,8 @@ import ./art/camera { View }
 import ./art/layout { cloth_height, cloth_width }
 import ./art/patch { Patch }
 import ./art/point { Point }
-import ./art/race
 import ./art/sampler
+import ./art/veil
 import ./art/workbox { Workbox }
 import ./game
 
@@ -25,13 +25,14 @@ pub view SaveButton() {
 
 fn download() -> Bool {
   // The picture is of the match that was just played, and has no tissue paper over it.
-  claim before sampler.draw(_, _, sewn, _, veiled, _) { sewn == game.contest and veiled == 0.0 }
+  claim before sampler.draw(_, _, sewn, _) { sewn == game.contest }
+  claim veil.draw never called
 
   name = "right-of-stitch-{game.contest.seed}.png"
   (corner, size) = (Point(0.0, 0.0), Point(cloth_width, cloth_height))
   whole_cloth = View { corner, far_corner: size, pixel: 1.0 / detail }
   picture = Patch(corner, size, detail, pen => {
-    sampler.draw(pen, Workbox(detail), game.contest, race.surfaced, 0.0, whole_cloth)
+    sampler.draw(pen, Workbox(detail), game.contest, whole_cloth)
   })
 
   png = (await picture.canvas.blob("image/png")) else return false

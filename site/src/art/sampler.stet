@@ -1,6 +1,6 @@
 // The record that a match leaves on the cloth.
 import ../rules/bus { Team }
-import ../rules/contest { Contest, delivered, rest_ticks }
+import ../rules/contest { Contest, delivered }
 import ../rules/course { Leg }
 import ../rules/ledge { ledge_length }
 import ../rules/round { Round }
@@ -14,32 +14,28 @@ import ./pennants
 import ./point { Point }
 import ./race
 import ./thread
-import ./veil
 import ./workbox { Workbox }
 
-// `depths` are those of the buses in the latest round, around which a veil may hide the rest.
-pub fn draw(pen: Pen, workbox: Workbox, contest: Contest, depths: [F64], veiled: F64, view: View) {
+// The whole sampler, once the match is over.
+pub fn draw(pen: Pen, workbox: Workbox, contest: Contest, view: View) {
+  finished_rounds(pen, workbox, contest.rounds, view)
+  dedication(pen, contest)
+}
+
+// The cloth, with those of these rounds that are over. They begin at the foot of the road.
+pub fn finished_rounds(pen: Pen, workbox: Workbox, rounds: [Round], view: View) {
   workbox.cloth.draw(pen)
-  for index, round in contest.rounds[..contest.index] {
+  for index, round in rounds {
     is_in_view = hairpin(Leg.all[index]).any(point => point.y < view.far_corner.y)
     if not (round.is_over() and is_in_view) { continue }
     outcome(pen, Leg.all[index], round, 1.0)
     race.draw(pen, workbox, Leg.all[index], round, race.surfaced, view)
   }
-
-  veil.draw(pen, contest.leg(), veiled)
-  if contest.round().is_over() {
-    sewn = if contest.phase is :resting(left) { 1.0 - F64(left) / F64(rest_ticks) } else { 1.0 }
-    outcome(pen, contest.leg(), contest.round(), sewn)
-  }
-
-  race.draw(pen, workbox, contest.leg(), contest.round(), depths, view)
-  if contest.phase == :over { dedication(pen, contest) }
 }
 
 // Each bus's fares are sewn at the end that it made for, and the hairpin in the better one's
-// thread.
-fn outcome(pen: Pen, leg: Leg, round: Round, sewn: F64) {
+// thread. `sewn` is how much of the hairpin is done.
+pub fn outcome(pen: Pen, leg: Leg, round: Round, sewn: F64) {
   for team in Team.all {
     terminus = on_road(leg, team.place_after(ledge_length)).moved(0.0, -80.0)
     lettering.write(pen, "{delivered(round, team)}", terminus, floss.of_team(team), 5.2)
@@ -53,7 +49,7 @@ fn outcome(pen: Pen, leg: Leg, round: Round, sewn: F64) {
   }
 }
 
-fn dedication(pen: Pen, contest: Contest) {
+pub fn dedication(pen: Pen, contest: Contest) {
   centre = Point(cloth_width / 2.0, 1790.0)
   lettering.write(pen, "*", centre, floss.rose, 7.0)
   for team in Team.all {

@@ -1,7 +1,7 @@
 // The picture of a match, with the movement that the rules know nothing about.
 import browser
 import ../rules/bus { Team }
-import ../rules/contest { Contest }
+import ../rules/contest { Contest, rest_ticks }
 import ../rules/course { Leg }
 import ../rules/cues { Cue }
 import ./camera { Shot, View }
@@ -11,6 +11,7 @@ import ./pennants
 import ./point { Point }
 import ./race
 import ./sampler
+import ./veil
 import ./workbox { Workbox }
 
 const dive_seconds = 0.13
@@ -63,9 +64,22 @@ pub fn Scene.draw(
   // Careful smoothing is slow, but without it the weave shimmers when it's seen from far off.
   pen.image_smoothing_quality = if scale < workbox.detail / 2.0 { :medium } else { :low }
   view = @view(screen, pixel_ratio)
-  sampler.draw(pen, workbox, contest, @depths, @shot.veil, view)
+  sampler.finished_rounds(pen, workbox, contest.rounds[..contest.index], view)
+  veil.draw(pen, contest.leg(), @shot.veil)
+  @draw_latest_round(pen, workbox, contest, view)
+  if contest.phase == :over { sampler.dedication(pen, contest) }
   @flurry.draw(pen)
 
   // The pennants go last, so that nothing covers their words.
   pennants.draw(pen, contest.leg(), contest.round(), view)
+}
+
+// Its outcome is sewn into the sampler during the rest that follows the race.
+fn Scene.draw_latest_round(self, pen: Pen, workbox: Workbox, contest: Contest, view: View) {
+  if contest.round().is_over() {
+    sewn = if contest.phase is :resting(left) { 1.0 - F64(left) / F64(rest_ticks) } else { 1.0 }
+    sampler.outcome(pen, contest.leg(), contest.round(), sewn)
+  }
+
+  race.draw(pen, workbox, contest.leg(), contest.round(), @depths, view)
 }
