@@ -5,7 +5,7 @@ from support.chromium import open_menu
 from support.race import TICK_MS, Race, keys
 from support.speakers import AUDIBLE
 
-# The ticks and keys of the faultless driver and the laggard, from site/src/rules/squeezing.tests.
+# The ticks and keys of the faultless driver and the laggard, from site/src/rules/racing.tests.
 PRESSES = keys(red=[101, 329, 668, 896, 1600, 1845], blue=[453, 1490, 1814, 2058])
 SQUEEZE, FINISH = 1206, 2159
 
